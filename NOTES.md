@@ -1,0 +1,26 @@
+# Notes
+
+## Open questions
+SPEC.md leaves these open. Each says what the package does until the owner decides otherwise.
+
+- **Do the leftovers do damage?** Each swing between two leftovers counts as half a cycle, as in
+  ASTM E1049. The largest swing is always among them, so ignoring them would understate the wear.
+- **What is "the largest swing"?** It's the one between the history's highest and lowest samples.
+  Shortening also keeps every closed cycle of that same size, so it can't shorten a history whose
+  swings are all alike.
+- **How much is "nearly all" of the wear?** 99%, unless the caller says otherwise.
+- **What about a swing that's off the curve?** One that's too large is refused, since a guess there
+  could make a part look safe. For one that's too small, the curve's first line is extended, unless
+  the caller says that such swings are harmless.
+- **Which turning points are "retained"?** All of them. No small swings are filtered out before
+  counting. After shortening, they're the ones that weren't dropped.
+
+## Rules that must always hold
+1. Each turning point is in exactly one closed cycle or in the leftovers, and nothing else is.
+2. No cycle that has closed is missed and left among the leftovers.
+3. Counting in pieces and joining them gives the same cycles and leftovers as counting at once,
+   wherever the cuts fall.
+4. Every swing is in the table once, and in the damage once.
+5. Shortening drops the least damaging cycles first, and loses no more damage than was allowed.
+6. Shortening never removes the largest swing.
+7. A shortened history has just the cycles that were kept. Dropping some never makes new ones.
