@@ -4,4 +4,4 @@ pub module
 
 must only panic explicitly
 
-part parts/points
+part parts/points, parts/counting

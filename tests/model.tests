@@ -1,7 +1,7 @@
 // A slow, plain version of the package, written from the definitions. It shares only the data
 // types.
 
-import rainflow { Point }
+import rainflow { Count, Cycle, Point }
 
 // With so few levels, a generated history is full of ties and flat stretches.
 pub type Level = Int where -3 <= it <= 3
@@ -35,3 +35,30 @@ pub fn turning_points(history: [Int]) -> List<Point> {
 
   turns
 }
+
+// Keeps taking out the first swing that's no larger than the swings on each side of it.
+pub fn count(history: [Int]) -> Count {
+  var points = turning_points(history), cycles = List<Cycle>()
+  while first_inner_swing(points) is some(i) {
+    cycles.push(Cycle { start: points[i], turn: points[i + 1] })
+    points.remove_range(i, i + 2)
+  }
+
+  Count { cycles: cycles.sorted_by(cycle => cycle.start.at), leftovers: points }
+}
+
+fn first_inner_swing(points: [Point]) -> Int? {
+  for i in 1..points.size - 2 {
+    inner = gap(points[i], points[i + 1])
+    if inner <= gap(points[i - 1], points[i]) and inner <= gap(points[i + 1], points[i + 2]) {
+      return i
+    }
+  }
+
+  none
+}
+
+pub fn gap(a: Point, b: Point) -> i128 { (i128(a.value) - b.value).abs() }
+
+// The example in section 5.4.4 of ASTM E1049.
+pub const astm_history: List<Int> = [-2, 1, -3, 5, -1, 3, -4, 4, -2]

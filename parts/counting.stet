@@ -1,0 +1,60 @@
+// Pairs turning points into closed cycles, by the four-point rainflow rule.
+
+part of rainflow
+
+// A swing between two turning points, of which `start` is the earlier. In a closed cycle, the
+// history then returns to the level of `start`.
+pub data Cycle { start: Point, turn: Point }
+
+// The size of the swing from valley to peak, which is twice its amplitude. It's a u64 since two
+// Ints can be further apart than an Int can say.
+pub fn Cycle.range(self) -> u64 { distance(@start.value, @turn.value) }
+
+// The level halfway between valley and peak. It's exact for samples up to 2^52 in size.
+pub fn Cycle.mean(self) -> F64 { F64(i128(@start.value) + @turn.value) / 2.0 }
+
+fn distance(a: Int, b: Int) -> u64 { u64(i128(max(a, b)) - min(a, b)) }
+
+// The closed cycles of a history, and the turning points that are in none of them.
+pub data Count { cycles: List<Cycle> = [], leftovers: List<Point> = [] }
+
+// Counts a whole history. The cycles are in the order of their starts, so each comes before those
+// that are nested in it.
+pub fn count(history: [Int]) -> Count {
+  var leftovers = List<Point>(), cycles = List<Cycle>()
+  pair_samples(edit leftovers, edit cycles, history)
+  cycles.sort_by_int(cycle => cycle.start.at)
+  Count { cycles, leftovers }
+}
+
+// The swings from each leftover to the next, which haven't closed.
+pub fn Count.half_cycles(self) -> List<Cycle> {
+  List.filled_by(max(@leftovers.size - 1, 0), i => Cycle {
+    start: @leftovers[i],
+    turn: @leftovers[i + 1],
+  })
+}
+
+fn pair_samples(edit open: List<Point>, edit closed: List<Cycle>, samples: [Int]) {
+  for at, value in samples { pair_point(edit open, edit closed, Point { at, value }) }
+}
+
+// Adds the next point to the open ones, and moves each pair that it closes to the closed cycles.
+inline fn pair_point(edit open: List<Point>, edit closed: List<Cycle>, point: Point) {
+  if not make_way(edit open, point.value) { return }
+  while open.size >= 3 {
+    size = open.size
+    cycle = Cycle { start: open[size - 2], turn: open[size - 1] }
+    if not encloses(open[size - 3].value, cycle, point.value) { break }
+    closed.push(cycle)
+    open.truncate(size - 2)
+  }
+
+  open.push(point)
+}
+
+// The four-point rule: a swing is a closed cycle if it lies within the points on each side of it.
+fn encloses(before: Int, cycle: Cycle, after: Int) -> Bool {
+  (start, turn) = (cycle.start.value, cycle.turn.value)
+  before <= turn < start <= after or before >= turn > start >= after
+}
