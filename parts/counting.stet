@@ -22,7 +22,7 @@ pub data Count { cycles: List<Cycle> = [], leftovers: List<Point> = [] }
 // that are nested in it.
 pub fn count(history: [Int]) -> Count {
   var leftovers = List<Point>(), cycles = List<Cycle>()
-  pair_samples(edit leftovers, edit cycles, history)
+  pair_samples(edit leftovers, edit cycles, history, 0)
   cycles.sort_by_int(cycle => cycle.start.at)
   Count { cycles, leftovers }
 }
@@ -35,8 +35,13 @@ pub fn Count.half_cycles(self) -> List<Cycle> {
   })
 }
 
-fn pair_samples(edit open: List<Point>, edit closed: List<Cycle>, samples: [Int]) {
-  for at, value in samples { pair_point(edit open, edit closed, Point { at, value }) }
+// Pairs samples that begin `offset` samples into the history.
+fn pair_samples(edit open: List<Point>, edit closed: List<Cycle>, samples: [Int], offset: Size) {
+  require offset + samples.size <= Size.largest()
+
+  for at, value in samples {
+    pair_point(edit open, edit closed, Point { at: offset + at, value })
+  }
 }
 
 // Adds the next point to the open ones, and moves each pair that it closes to the closed cycles.

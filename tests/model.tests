@@ -62,3 +62,8 @@ pub fn gap(a: Point, b: Point) -> i128 { (i128(a.value) - b.value).abs() }
 
 // The example in section 5.4.4 of ASTM E1049.
 pub const astm_history: List<Int> = [-2, 1, -3, 5, -1, 3, -4, 4, -2]
+
+// What's left of some cycles without their positions.
+pub fn values(cycles: [Cycle]) -> List<(Int, Int)> {
+  cycles.map(cycle => (cycle.start.value, cycle.turn.value))
+}
