@@ -22,7 +22,11 @@ pub data Count { cycles: List<Cycle> = [], leftovers: List<Point> = [] }
 // that are nested in it.
 pub fn count(history: [Int]) -> Count {
   var leftovers = List<Point>(), cycles = List<Cycle>()
-  pair_samples(edit leftovers, edit cycles, history, 0)
+  pair_samples(edit leftovers, edit cycles, history, 0, :close)
+  in_order(cycles, leftovers)
+}
+
+fn in_order(take cycles: List<Cycle>, take leftovers: List<Point>) -> Count {
   cycles.sort_by_int(cycle => cycle.start.at)
   Count { cycles, leftovers }
 }
@@ -35,22 +39,33 @@ pub fn Count.half_cycles(self) -> List<Cycle> {
   })
 }
 
+// What to do with a swing that turns at the very level of the point before it, as the middle one of
+// 0, 9, 0, 9 does. If there's more history in front, such as 20, 0, 9, 0, 9, then the first two
+// points may make the cycle instead. So a piece that's counted alone has to keep it open.
+type Ties = close | keep_open
+
 // Pairs samples that begin `offset` samples into the history.
-fn pair_samples(edit open: List<Point>, edit closed: List<Cycle>, samples: [Int], offset: Size) {
+fn pair_samples(
+  edit open: List<Point>,
+  edit closed: List<Cycle>,
+  samples: [Int],
+  offset: Size,
+  ties: Ties,
+) {
   require offset + samples.size <= Size.largest()
 
   for at, value in samples {
-    pair_point(edit open, edit closed, Point { at: offset + at, value })
+    pair_point(edit open, edit closed, Point { at: offset + at, value }, ties)
   }
 }
 
 // Adds the next point to the open ones, and moves each pair that it closes to the closed cycles.
-inline fn pair_point(edit open: List<Point>, edit closed: List<Cycle>, point: Point) {
+inline fn pair_point(edit open: List<Point>, edit closed: List<Cycle>, point: Point, ties: Ties) {
   if not make_way(edit open, point.value) { return }
   while open.size >= 3 {
     size = open.size
     cycle = Cycle { start: open[size - 2], turn: open[size - 1] }
-    if not encloses(open[size - 3].value, cycle, point.value) { break }
+    if not encloses(open[size - 3].value, cycle, point.value, ties) { break }
     closed.push(cycle)
     open.truncate(size - 2)
   }
@@ -59,7 +74,8 @@ inline fn pair_point(edit open: List<Point>, edit closed: List<Cycle>, point: Po
 }
 
 // The four-point rule: a swing is a closed cycle if it lies within the points on each side of it.
-fn encloses(before: Int, cycle: Cycle, after: Int) -> Bool {
+fn encloses(before: Int, cycle: Cycle, after: Int, ties: Ties) -> Bool {
   (start, turn) = (cycle.start.value, cycle.turn.value)
+  if before == turn and ties is :keep_open { return false }
   before <= turn < start <= after or before >= turn > start >= after
 }

@@ -1,4 +1,5 @@
-import rainflow { Count, Counter, Cycle, count }
+import parallel
+import rainflow { Count, Counter, Cycle, count, count_piece, join }
 import ./model { Level }
 
 fn count_in_turn(pieces: [List<Int>]) -> Count {
@@ -34,4 +35,44 @@ test "the leftovers' values are enough to carry on from" (first: List<Level>, se
 
   rest = model.history_of(second)
   expect model.values(restarted.add(rest)) == model.values(original.add(rest))
+}
+
+fn count_apart(pieces: [List<Int>]) -> Count { join(pieces.map(piece => count_piece(piece))) }
+
+test "a cycle can begin in one piece, turn in another and close in a third" {
+  expect model.values(count_apart([[0, 9], [], [2], [10]]).cycles) == [(9, 2)]
+  expect join([]) == Count {}
+}
+
+test "a cut in a slope or a flat stretch makes no turning point" {
+  expect count_apart([[0, 3], [5, 8, 8], [8, 1]]).leftovers.map(point => point.at) == [0, 3, 6]
+}
+
+test "a tie in a later piece pairs the same samples as counting at once" {
+  expect count([0, 9, 0, 9]).cycles.map(cycle => cycle.start.at) == [1]
+  expect count_apart([[20], [0, 9, 0, 9]]).cycles.map(cycle => cycle.start.at) == [1]
+  expect model.values(count_apart([[20], [0, 9, 0, 9]]).cycles) == [(0, 9)]
+}
+
+test "joining agrees with counting at once" (levels: List<List<Level>>) {
+  pieces = levels.map(piece => model.history_of(piece))
+  expect count_apart(pieces) == model.count(pieces.flat_map(piece => piece))
+}
+
+test "every small history can be cut in any two places" {
+  for history in model.small_histories(3, 6) {
+    whole = count(history)
+    for second in 0..=history.size {
+      for first in 0..=second {
+        pieces = [copy history[..first], copy history[first..second], copy history[second..]]
+        expect count_apart(pieces) == whole and count_in_turn(pieces) == whole
+      }
+    }
+  }
+}
+
+test "pieces can be counted on several cores" {
+  history = List.filled_by(5000, at => at * at % 101)
+  expect join(parallel.map(history.chunks(97).list(), chunk => count_piece(chunk)))
+    == count(history)
 }
