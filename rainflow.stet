@@ -4,4 +4,4 @@ pub module
 
 must only panic explicitly
 
-part parts/points, parts/counting, parts/pieces
+part parts/points, parts/counting, parts/pieces, parts/tabulating

@@ -1,0 +1,39 @@
+// Sorts a count's swings into a table by range and mean.
+
+part of rainflow
+
+pub type BinWidth = Int where it >= 1
+
+// The swings whose range and mean are each at least these, and less than one bin's width more. Bins
+// begin at multiples of their width, so the lowest mean's may begin below any Int.
+pub data Bin { range: u64, mean: i128 }
+
+pub data Row { bin: Bin, cycles: Size, half_cycles: Size }
+
+// The row's number of cycles, counting two halves as one.
+pub fn Row.total(self) -> F64 { F64(@cycles) + F64(@half_cycles) / 2.0 }
+
+// Returns a row for each bin that has a swing in it, in order of range and then of mean.
+pub fn Count.tabulate(self, range_width: BinWidth = 1, mean_width: BinWidth = 1) -> List<Row> {
+  var rows = Map<Bin, Row>()
+  for cycle in @cycles {
+    bin = bin_of(cycle, range_width, mean_width)
+    rows.get_or_insert(bin, Row { bin, cycles: 0, half_cycles: 0 }).cycles += 1
+  }
+
+  for half in @half_cycles() {
+    bin = bin_of(half, range_width, mean_width)
+    rows.get_or_insert(bin, Row { bin, cycles: 0, half_cycles: 0 }).half_cycles += 1
+  }
+
+  rows.values().sorted_by(row => (row.bin.range, row.bin.mean))
+}
+
+fn bin_of(cycle: Cycle, range_width: BinWidth, mean_width: BinWidth) -> Bin {
+  range = cycle.range()
+  whole_mean = Int((i128(cycle.start.value) + cycle.turn.value) >> 1)
+  Bin {
+    range: range - range % u64(range_width),
+    mean: i128(whole_mean) - whole_mean.floor_mod(mean_width),
+  }
+}
