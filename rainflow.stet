@@ -4,4 +4,6 @@ pub module
 
 must only panic explicitly
 
-part parts/points, parts/counting, parts/pieces, parts/tabulating
+import sorted/numbers
+
+part parts/points, parts/counting, parts/pieces, parts/tabulating, parts/wear

@@ -39,6 +39,17 @@ pub fn Count.half_cycles(self) -> List<Cycle> {
   })
 }
 
+// The largest range of any cycle or half cycle, or 0 if there are none.
+pub fn Count.largest_swing(self) -> u64 {
+  max(largest_range(@cycles), largest_range(@half_cycles()))
+}
+
+fn largest_range(cycles: [Cycle]) -> u64 {
+  var largest: u64 = 0
+  for cycle in cycles { largest = max(largest, cycle.range()) }
+  largest
+}
+
 // What to do with a swing that turns at the very level of the point before it, as the middle one of
 // 0, 9, 0, 9 does. If there's more history in front, such as 20, 0, 9, 0, 9, then the first two
 // points may make the cycle instead. So a piece that's counted alone has to keep it open.

@@ -1,7 +1,7 @@
 // A slow, plain version of the package, written from the definitions. It shares only the data
 // types.
 
-import rainflow { Count, Cycle, Point }
+import rainflow { Count, Curve, CurvePoint, Cycle, Point }
 
 // With so few levels, a generated history is full of ties and flat stretches.
 pub type Level = Int where -3 <= it <= 3
@@ -66,4 +66,19 @@ pub const astm_history: List<Int> = [-2, 1, -3, 5, -1, 3, -4, 4, -2]
 // What's left of some cycles without their positions.
 pub fn values(cycles: [Cycle]) -> List<(Int, Int)> {
   cycles.map(cycle => (cycle.start.value, cycle.turn.value))
+}
+
+// Life is 10^9 / range^3.
+pub fn cubic_curve() -> Curve {
+  Curve([CurvePoint { range: 10, life: 1_000_000 }, CurvePoint { range: 1000, life: 1 }])
+}
+
+// The exact damage on that curve, times 2 * 10^9.
+pub fn cubic_damage(counted: Count) -> Int {
+  var damage = counted.cycles.sum(cycle => 2 * Int(gap(cycle.start, cycle.turn)).pow(3))
+  for i in 1..counted.leftovers.size {
+    damage += Int(gap(counted.leftovers[i - 1], counted.leftovers[i])).pow(3)
+  }
+
+  damage
 }

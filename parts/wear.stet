@@ -1,0 +1,97 @@
+// Estimates wear from a curve of life against swing size, by Miner's rule.
+
+part of rainflow
+
+// A part lasts for `life` cycles of this range. That's from valley to peak, and not the amplitude.
+pub data CurvePoint { range: u64, life: u64 }
+
+// What a curve says about swings smaller than its first point's. Either its first line is extended
+// to them, or that point is a fatigue limit, below which they're harmless.
+pub type SmallSwings = extended | harmless
+
+// Life against swing size, as straight lines between points on log-log axes.
+pub type Curve { points: List<CurvePoint>, small_swings: SmallSwings } where points.size >= 2
+
+// A case that holds a number gives the range of the point that's at fault.
+pub type CurveError =
+  | too_few_points
+  | zero_range
+  | zero_life(u64)
+  | two_lives(u64)
+  | life_rises(u64)
+
+CurveError is Shown {
+  fn text(self) -> Text {
+    match self {
+      :too_few_points => "a curve needs at least two different points"
+      :zero_range => "a curve can't have a point at range 0"
+      :zero_life(range) => "the life at range {range} is 0"
+      :two_lives(range) => "range {range} has two different lives"
+      :life_rises(range) => "the life at range {range} is longer than at a smaller range"
+    }
+  }
+}
+
+// A swing was larger than any on the curve. Life tends to fall faster there than the curve's last
+// line would say, so a guess could make a part look safe.
+pub data BeyondCurve { range: u64, curve_end: u64 }
+
+BeyondCurve is Shown {
+  fn text(self) -> Text {
+    "a swing of {@range} is beyond the curve, which ends at {@curve_end}"
+  }
+}
+
+// The points may be in any order. Life may not rise with range, or the smallest cycles wouldn't be
+// the least damaging.
+pub fn Curve.new(points: [CurvePoint], small_swings: SmallSwings = :extended) -> Curve
+    fails CurveError {
+  var ordered = points.sorted_by(point => point.range)
+  ordered.dedup()
+  if ordered.size < 2 { fail :too_few_points }
+  for i, point in ordered {
+    if point.range == 0 { fail :zero_range }
+    if point.life == 0 { fail :zero_life(point.range) }
+    if i > 0 and point.range == ordered[i - 1].range { fail :two_lives(point.range) }
+    if i > 0 and point.life > ordered[i - 1].life { fail :life_rises(point.range) }
+  }
+
+  Curve { points: ordered, small_swings }
+}
+
+// The number of cycles of this range that a part lasts for, which is infinite if they're harmless.
+pub fn Curve.life(self, range: u64) -> F64 fails BeyondCurve {
+  next = @points.partition_point(point => point.range < range)
+  above = @points.get(next)
+    else fail BeyondCurve { range, curve_end: @points[@points.size - 1].range }
+  if above.range == range { return F64(above.life) }
+  if next > 0 { return life_on_line(@points[next - 1], above, range) }
+  if range == 0 or @small_swings is :harmless { return F64.infinity() }
+  life_on_line(@points[0], @points[1], range)
+}
+
+fn life_on_line(first: CurvePoint, second: CurvePoint, range: u64) -> F64 {
+  fraction = log_ratio(range, first.range) / log_ratio(second.range, first.range)
+  F64(first.life) * (F64(second.life) / F64(first.life)).pow(fraction)
+}
+
+// ln(a / b). It subtracts first, since two large ranges may round to the same float.
+fn log_ratio(a: u64, b: u64) -> F64 {
+  if a >= b { (F64(a - b) / F64(b)).log1p() } else { -(F64(b - a) / F64(a)).log1p() }
+}
+
+// The share of a part's life that these swings use up, so that it's expected to fail at 1. Each
+// cycle uses 1 / life, and each half cycle half of that. The order of the cycles makes no
+// difference, even to the rounding.
+pub fn Count.damage(self, curve: Curve) -> F64 fails BeyondCurve {
+  // A failure names the largest swing, which tells the caller how far the curve has to reach.
+  _ = curve.life(@largest_swing())
+  curve.damage_of(@cycles) + curve.damage_of(@half_cycles()) / 2.0
+}
+
+fn Curve.damage_of(self, cycles: [Cycle]) -> F64 fails BeyondCurve {
+  var ranges = cycles.map(cycle => cycle.range()), damage = 0.0
+  numbers.sort_u64s(edit ranges)
+  for alike in ranges.chunks_by(range => range) { damage += F64(alike.size) / @life(alike[0]) }
+  damage
+}

@@ -1,0 +1,94 @@
+import rainflow { BeyondCurve, Count, Counter, Curve, CurvePoint, SmallSwings, count }
+import ./model { Level, astm_history, cubic_curve }
+
+fn curve_of(points: [(u64, u64)], small_swings: SmallSwings = :extended) -> Curve {
+  Curve(points.map(((range, life)) => CurvePoint { range, life }), small_swings)
+}
+
+fn is_close(a: F64, b: F64) -> Bool { (a - b).abs() <= 1e-12 * b }
+
+test "life is exact at the points, and a power law between them" {
+  curve = curve_of([(10, 1_000_000), (40, 10_000), (400, 10)])
+  expect [10, 40, 400].map(range => curve.life(u64(range))) == [1e6, 1e4, 10.0]
+  expect is_close(curve.life(20), 1e5)
+  expect is_close(curve.life(80), 1250.0)
+}
+
+test "the first line is extended to small swings, unless they're harmless" {
+  points: List<(u64, u64)> = [(10, 1000), (100, 1)]
+  expect is_close(curve_of(points).life(1), 1e6)
+  expect curve_of(points).life(0) == F64.infinity()
+  expect curve_of(points, :harmless).life(9) == F64.infinity()
+  expect curve_of(points, :harmless).life(10) == 1000.0
+}
+
+test "a history that goes beyond the curve is refused, by its largest swing" {
+  curve = curve_of([(10, 1000), (100, 1)])
+  expect curve.life(101) fails BeyondCurve { range: 101, curve_end: 100 }
+  expect count([0, 400, 200, 500]).damage(curve) fails BeyondCurve { range: 500, curve_end: 100 }
+}
+
+test "points may be repeated or in any order, and life may stay level" {
+  curve = curve_of([(100, 5), (10, 1000), (50, 5), (10, 1000)])
+  expect curve.life(10) == 1000.0 and curve.life(70) == 5.0
+}
+
+test "a curve that makes no sense is refused" {
+  expect curve_of([]) fails :too_few_points
+  expect curve_of([(5, 9), (5, 9)]) fails :too_few_points
+  expect curve_of([(0, 9), (5, 1)]) fails :zero_range
+  expect curve_of([(1, 9), (5, 0)]) fails :zero_life(5)
+  expect curve_of([(5, 9), (5, 8)]) fails :two_lives(5)
+  expect curve_of([(1, 9), (5, 10)]) fails :life_rises(5)
+}
+
+test "points that are too close for floats to tell apart still make a line" {
+  top = u64.max_value()
+  expect is_close(curve_of([(top - 2, 100), (top, 1)]).life(top - 1), 10.0)
+}
+
+test "on any curve, a larger swing never lasts longer" (
+  ranges: [u64; 3],
+  lives: [u64; 3],
+  tried: [u64; 2],
+  small_swings: SmallSwings,
+) {
+  (rising, falling) = (ranges.sorted(), lives.sorted().reversed())
+  if rising[0] == 0 or falling[2] == 0 or rising[0] == rising[1] or rising[1] == rising[2] {
+    return
+  }
+
+  curve = curve_of(List.filled_by(3, i => (rising[i], falling[i])), small_swings)
+  lives_tried =
+    (rising + tried.filter(range => range <= rising[2])).sorted().map(range => curve.life(range))
+  for i in 1..lives_tried.size {
+    expect lives_tried[i] > 0.0 and lives_tried[i] <= lives_tried[i - 1] * (1.0 + 1e-12)
+  }
+}
+
+test "the example in ASTM E1049 does the damage that's worked out by hand" {
+  // 4^3 + (3^3 + 4^3 + 8^3 + 9^3 + 8^3 + 6^3) / 2
+  expect is_close(count(astm_history).damage(cubic_curve()), 1094e-9)
+}
+
+test "a history that never moves does no damage" {
+  expect count([]).damage(cubic_curve()) == 0.0 and count([5, 5]).damage(cubic_curve()) == 0.0
+}
+
+test "damage adds up each swing's share, in any order" (history: List<i8>) {
+  counted = count(history.map(sample => Int(sample)))
+  damage = counted.damage(cubic_curve())
+  expect is_close(damage, F64(model.cubic_damage(counted)) / 2e9)
+  expect Count { ..counted, cycles: counted.cycles.reversed() }.damage(cubic_curve()) == damage
+}
+
+test "a counter's damage can be added up as it goes" (pieces: List<List<Level>>) {
+  curve = cubic_curve()
+  var counter = Counter(), damage = 0.0
+  for piece in pieces {
+    damage += Count { cycles: counter.add(model.history_of(piece)) }.damage(curve)
+  }
+
+  damage += Count { leftovers: counter.leftovers }.damage(curve)
+  expect is_close(damage, count(pieces.flat_map(piece => model.history_of(piece))).damage(curve))
+}
