@@ -6,4 +6,4 @@ must only panic explicitly
 
 import sorted/numbers
 
-part parts/points, parts/counting, parts/pieces, parts/tabulating, parts/wear
+part parts/points, parts/counting, parts/pieces, parts/tabulating, parts/wear, parts/shortening

@@ -39,6 +39,14 @@ pub fn Count.half_cycles(self) -> List<Cycle> {
   })
 }
 
+// The points of all the cycles and the leftovers, in the order that they came.
+pub fn Count.turning_points(self) -> List<Point> {
+  var points = copy @leftovers
+  for cycle in @cycles { points.extend([cycle.start, cycle.turn]) }
+  points.sort_by_int(point => point.at)
+  points
+}
+
 // The largest range of any cycle or half cycle, or 0 if there are none.
 pub fn Count.largest_swing(self) -> u64 {
   max(largest_range(@cycles), largest_range(@half_cycles()))

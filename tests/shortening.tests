@@ -1,0 +1,91 @@
+import rainflow { BeyondCurve, Count, Curve, CurvePoint, count }
+import ./model { Level, cubic_curve }
+
+fn shortened(history: [Int], max_loss: F64) -> List<Int> {
+  count(history).shorten(cubic_curve(), max_loss).history
+}
+
+// Its cycles of 10 and 40 do 0.2% and 11.3% of its damage.
+const nested: List<Int> = [0, 30, 70, 30, 60, 50, 100]
+
+test shortened {
+  [], 0.01                        => []
+  [4, 4], 0.01                    => [4]
+  nested, 0.0                     => [0, 70, 30, 60, 50, 100]
+  nested, 0.11                    => [0, 70, 30, 100]
+  nested, 0.12                    => [0, 100]
+  [0, 1, 0, 1, 0, 1, 0, 99], 0.01 => [0, 99]
+  [0, 9, 0, 9, 8, 9, 0], 1.0      => [0, 9, 0, 9, 0]
+}
+
+test "by default, 99% of the damage is kept" {
+  short = count(nested).shorten(cubic_curve())
+  expect short.dropped.map(cycle => cycle.range()) == [10]
+  expect short.kept.turning_points().map(point => point.at) == [0, 2, 3, 6]
+  expect short.loss.is_near(1.0 / 565.0, 1e-15)
+}
+
+test "of cycles that are alike, the earliest go first" {
+  short = count([0, 6, 5, 8, 7, 10]).shorten(cubic_curve(), 0.003)
+  expect short.history == [0, 8, 7, 10]
+}
+
+fn curve_with_limit(limit: u64) -> Curve {
+  Curve([CurvePoint { range: limit, life: 1000 }, CurvePoint { range: 1000, life: 1 }], :harmless)
+}
+
+test "harmless cycles cost nothing to drop" {
+  expect count(nested).shorten(curve_with_limit(40), 0.0).history == [0, 70, 30, 100]
+}
+
+test "the largest swing stays even if it's harmless" {
+  short = count(nested).shorten(curve_with_limit(500), 0.0)
+  expect short.history == [0, 100] and short.loss == 0.0
+}
+
+test "a history that goes beyond the curve isn't shortened" {
+  expect count([0, 1001]).shorten(cubic_curve()) fails BeyondCurve { range: 1001, curve_end: 1000 }
+}
+
+// Tries the rules on a count of the shortened history, as whoever ran the test would make it.
+fn check_shortening(history: [Int], max_loss: F64) {
+  original = model.count(history)
+  short = count(history).shorten(cubic_curve(), max_loss)
+  recount = model.count(short.history)
+  expect original.turning_points() == model.turning_points(history)
+  expect (short.kept.cycles + short.dropped).sorted_by(cycle => cycle.start.at) == original.cycles
+  expect model.values(recount.cycles) == model.values(short.kept.cycles)
+  expect model.values(recount.half_cycles()) == model.values(original.half_cycles())
+  expect short.history.min() == history.min() and short.history.max() == history.max()
+
+  largest = (history.max() else 0) - (history.min() else 0)
+  expect original.largest_swing() == largest and short.dropped.all(cycle => cycle.range() < largest)
+
+  total = F64(model.cubic_damage(original))
+  lost = total - F64(model.cubic_damage(recount))
+  expect short.loss <= max_loss and (short.loss * total).is_near(lost, 1e-12 * total)
+  for cycle in short.kept.cycles {
+    expect short.dropped.all(dropped => dropped.range() <= cycle.range())
+
+    // No other cycle could have gone too.
+    cost = F64(model.cubic_damage(Count { cycles: [cycle] }))
+    expect cycle.range() == largest or lost + cost > max_loss * total * (1.0 - 1e-12)
+  }
+}
+
+type Percent = Int where 0 <= it <= 100
+
+test "shortening keeps its rules" (history: List<i8>, percent: Percent) {
+  check_shortening(history.map(sample => Int(sample)), F64(percent) / 100.0)
+}
+
+test "shortening keeps its rules among ties" (levels: List<Level>, percent: Percent) {
+  check_shortening(model.history_of(levels), F64(percent) / 100.0)
+}
+
+test "shortening keeps its rules on every small history" {
+  for history in model.small_histories(4, 7) {
+    if count(history).cycles.is_empty() { continue }
+    for max_loss in [0.0, 0.07, 0.4, 1.0] { check_shortening(history, max_loss) }
+  }
+}
