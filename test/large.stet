@@ -1,0 +1,96 @@
+// Runs long histories of awkward shapes through the whole package, and prints how long each job
+// took. An argument sets the number of samples.
+
+import parallel
+import rainflow { Counter, Curve, CurvePoint }
+import random
+
+type Shape =
+  | noise
+  | wide_noise
+  | walk
+  | slow_wave
+  | constant_amplitude
+  | ring_down
+  | spiral_in_and_out
+
+data Mismatch { what: Text }
+
+fn check(holds: Bool, what: Str) {
+  if not holds { fail Mismatch { what } }
+}
+
+fn history_of(shape: Shape, size: Size) -> List<Int> {
+  var rng = random.new(1), level = 0, history = List<Int>()
+  for at in 0..size {
+    side = if at % 2 == 0 { 1 } else { -1 }
+    level = match shape {
+      :noise => rng.below(1024)
+      :wide_noise => rng.below(1 << 40)
+      :walk => level + rng.below(21) - 10
+      :slow_wave => (at % 2000 - 1000).abs()
+      :constant_amplitude => side
+      :ring_down => side * (size - at)
+      :spiral_in_and_out => side * (size / 2 - at).abs()
+    }
+
+    history.push(level)
+  }
+
+  history
+}
+
+// Returns the milliseconds since the last lap.
+fn lap(edit since: MonotonicTime) -> Int {
+  now = Clock.monotonic()
+  (now - replace(edit since, now)).ms()
+}
+
+fn try_shape(shape: Shape, size: Size) {
+  curve = Curve([CurvePoint { range: 1, life: 1 << 62 }, CurvePoint { range: 1 << 40, life: 1 }])
+  history = history_of(shape, size)
+  var since = Clock.monotonic(), report = "{shape.name.pad_end(18)}"
+
+  counted = rainflow.count(history)
+  report.add(" count {lap(edit since)}")
+
+  var counter = Counter(), closed = 0
+  for chunk in history.chunks(4096) { closed += counter.add(chunk).size }
+  report.add(", counter {lap(edit since)}")
+
+  joined = rainflow.join(
+    parallel.map(history.chunks(100_003).list(), chunk => rainflow.count_piece(chunk))
+  )
+  report.add(", join {lap(edit since)}")
+
+  width = Int(counted.largest_swing() / 64) + 1
+  rows = counted.tabulate(width, width)
+  report.add(", table {lap(edit since)}")
+
+  damage = counted.damage(curve)
+  report.add(", damage {lap(edit since)}")
+
+  short = counted.shorten(curve)
+  Console.print("{report}, shorten {lap(edit since)} ms")
+
+  check(joined == counted, "the joined pieces")
+  check(closed == counted.cycles.size and counter.leftovers == counted.leftovers, "the counter")
+  check(counted.turning_points() == rainflow.turning_points(history), "the turning points")
+  check(rows.sum(row => row.cycles) == closed, "the table")
+  kept_damage = rainflow.count(short.history).damage(curve)
+  check(short.loss <= 0.01 and (kept_damage / damage).is_near(1.0 - short.loss, 1e-9), "the loss")
+  check(
+    short.history.max() == history.max() and short.history.min() == history.min(),
+    "the extremes",
+  )
+}
+
+fn main() {
+  size = match Env.args() {
+    [] => 1_000_000
+    [arg] => arg.to_int() else panic("the argument is a number of samples")
+    else => panic("there's at most one argument")
+  }
+
+  for shape in Shape.all { try_shape(shape, size) }
+}
