@@ -24,3 +24,18 @@ SPEC.md leaves these open. Each says what the package does until the owner decid
 5. Shortening drops the least damaging cycles first, and loses no more damage than was allowed.
 6. Shortening never removes the largest swing.
 7. A shortened history has just the cycles that were kept. Dropping some never makes new ones.
+
+## Other rules
+- A run of equal samples is one point, at the position of its first.
+- A swing that ties with the one before or after it still closes. Where equal swings overlap, the
+  earliest that can close makes the cycle.
+- The last leftover is the latest level, so more samples may move it.
+- A bin includes its lower edge, and begins at a multiple of its width. So a mean of -0.5 is in the
+  bin that begins at -1.
+- A curve needs two different points, and no range or life of 0. Its points may be repeated or in any
+  order, but one range can't have two lives.
+- Of cycles with the same range, shortening drops the earliest first.
+- Shortening never drops a leftover, so a history that only builds up or dies away keeps all its
+  turning points.
+- A bin width below 1, a `max_loss` outside 0 to 1, or more than 2^56 samples is the caller's
+  mistake, and panics.
