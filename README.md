@@ -58,4 +58,7 @@ counted = rainflow.join(pieces.map(samples => rainflow.count_piece(samples)))
 A sample can be any Int, and a history can have 2^56 of them. Ten million samples of noise take about 0.2 s to count and under a second to shorten. A `Count` takes 16 bytes for each turning point.
 
 ## What's proved, and what's tested
-Nothing is proved yet. The tests compare the package with a slow model, with the method and the example in ASTM E1049, and with exact damage sums. test/large.stet runs long histories of awkward shapes.
+Proved for every history:
+- `turning_points` returns each turning point once, in order, and nothing else.
+
+The tests compare the package with a slow model, with the method and the example in ASTM E1049, and with exact damage sums. test/large.stet runs long histories of awkward shapes.

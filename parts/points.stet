@@ -8,8 +8,18 @@ pub data Point { at: Size, value: Int }
 // Returns the first sample, each peak and valley, and the last sample. A run of equal samples
 // counts as its first.
 pub fn turning_points(history: [Int]) -> List<Point> {
+  claim is_in_order(result) and every point in result { is_sample_of(point, history) }
+  claim every at in 0..history.size {
+    times_at(result, at) == if is_turning_point(history, at) { 1 } else { 0 }
+  } by {
+    turn_is_found(history, at)
+  }
+
+  proof turns_follow(history)
   var points = List<Point>()
   for at, value in history {
+    invariant points == turns(history[..at])
+
     if make_way(edit points, value) { points.push(Point { at, value }) }
   }
 

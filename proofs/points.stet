@@ -1,0 +1,81 @@
+// Why following a history one sample at a time finds just its turning points.
+
+part of rainflow
+
+spec fn point_at(at: Int, value: Int) -> Point {
+  Point {
+    at: if 0 <= at <= 1 << 56 { at } else { 0 },
+    value: if -(1 << 63) <= value < 1 << 63 { value } else { 0 },
+  }
+}
+
+// Whether code could hold this history, if it began `offset` samples into a longer one.
+spec fn fits(history: [Int], offset: Int) -> Bool {
+  0 <= offset
+    and offset + history.size <= 1 << 56
+    and every value in history { -(1 << 63) <= value < 1 << 63 }
+}
+
+spec fn stays_at(points: [Point], value: Int) -> Bool {
+  points.size >= 1 and points[points.size - 1].value == value
+}
+
+spec fn without_passed(points: [Point], value: Int) -> [Point] {
+  if points.size < 2 { return points }
+  (before, last) = (points[points.size - 2].value, points[points.size - 1].value)
+  if before < last < value or before > last > value { points[..points.size - 1] } else { points }
+}
+
+spec fn turns(history: [Int]) -> [Point] {
+  value = history.last() else return []
+  before = turns(history[..history.size - 1])
+  if stays_at(before, value) { return before }
+  without_passed(before, value) + [point_at(history.size - 1, value)]
+}
+
+// The last turning point begins the history's final flat stretch, and the one before it shows which
+// way the history came there.
+spec fn ends_like(points: [Point], history: [Int]) -> Bool {
+  if history.size == 0 or points.size == 0 { return history.size == 0 and points.size == 0 }
+  last = points[points.size - 1]
+  if last.at >= history.size
+      or not (every at in last.at..history.size { history[at] == last.value }) {
+    return false
+  }
+
+  if points.size == 1 { return last.at == 0 }
+  before = points[points.size - 2].value
+  last.at > 0
+    and ((before < last.value and history[last.at - 1] < last.value)
+      or (before > last.value and history[last.at - 1] > last.value))
+}
+
+proof fn turns_follow(history: [Int]) {
+  require fits(history, 0)
+  claim ends_like(turns(history), history)
+  claim is_in_order(turns(history))
+  claim every point in turns(history) { is_sample_of(point, history) }
+
+  if history.size > 0 { turns_follow(history[..history.size - 1]) }
+}
+
+proof fn turn_is_found(history: [Int], at: Int) {
+  require fits(history, 0)
+  claim times_at(turns(history), at) == if is_turning_point(history, at) { 1 } else { 0 }
+
+  if history.size > 0 {
+    earlier = history[..history.size - 1]
+    turn_is_found(earlier, at)
+    turns_follow(earlier)
+    if earlier.size > 0 {
+      last = turns(earlier)[turns(earlier).size - 1]
+      if at < last.at {
+        prove is_turning_point(history, at) == is_turning_point(earlier, at)
+      } else if at == last.at {
+        prove is_turning_point(earlier, at)
+      } else {
+        prove not is_turning_point(earlier, at)
+      }
+    }
+  }
+}
