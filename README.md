@@ -60,5 +60,8 @@ A sample can be any Int, and a history can have 2^56 of them. Ten million sample
 ## What's proved, and what's tested
 Proved for every history:
 - `turning_points` returns each turning point once, in order, and nothing else.
+- `count` puts each turning point in exactly one closed cycle or in the leftovers, and uses no other sample.
+- It misses no cycle: no swing between leftovers has one at least as large on each side.
+- The history's highest and lowest levels are among the leftovers.
 
 The tests compare the package with a slow model, with the method and the example in ASTM E1049, and with exact damage sums. test/large.stet runs long histories of awkward shapes.

@@ -21,6 +21,17 @@ pub data Count { cycles: List<Cycle> = [], leftovers: List<Point> = [] }
 // Counts a whole history. The cycles are in the order of their starts, so each comes before those
 // that are nested in it.
 pub fn count(history: [Int]) -> Count {
+  claim is_count_of(result.cycles, result.leftovers, history)
+  claim shares_out(result.cycles, result.leftovers, history) by {
+    count_shares_out(result.cycles, result.leftovers, history)
+  }
+
+  claim is_in_order(result.leftovers) and has_nothing_to_close(result.leftovers)
+
+  // The highest and lowest samples are never paired off.
+  claim every value in history { spans(result.leftovers, value) }
+
+  proof leftovers_are_sound(history)
   var leftovers = List<Point>(), cycles = List<Cycle>()
   pair_samples(edit leftovers, edit cycles, history, 0, :close)
   in_order(cycles, leftovers)
@@ -72,16 +83,30 @@ fn pair_samples(
   ties: Ties,
 ) {
   require offset + samples.size <= Size.largest()
+  spec after = after_points(old open, numbered(samples, offset), ties)
+  claim open == after.open and closed == old closed + after.closed
 
   for at, value in samples {
+    spec so_far = after_points(old open, numbered(samples[..at], offset), ties)
+
+    invariant open == so_far.open and closed == old closed + so_far.closed
+
     pair_point(edit open, edit closed, Point { at: offset + at, value }, ties)
   }
 }
 
 // Adds the next point to the open ones, and moves each pair that it closes to the closed cycles.
 inline fn pair_point(edit open: List<Point>, edit closed: List<Cycle>, point: Point, ties: Ties) {
+  spec after = after_point(old open, point, ties)
+  claim open == after.open and closed == old closed + after.closed
+
   if not make_way(edit open, point.value) { return }
+  spec all = closing(open, point.value, ties)
   while open.size >= 3 {
+    spec rest = closing(open, point.value, ties)
+
+    invariant rest.open == all.open and closed + rest.closed == old closed + all.closed
+
     size = open.size
     cycle = Cycle { start: open[size - 2], turn: open[size - 1] }
     if not encloses(open[size - 3].value, cycle, point.value, ties) { break }

@@ -24,3 +24,36 @@ pub spec fn is_in_order(points: [Point]) -> Bool {
 }
 
 pub spec fn times_at(points: [Point], at: Int) -> Int { points.count(point => point.at == at) }
+
+// The number of times that a count uses the sample at this position.
+pub spec fn uses_of(cycles: [Cycle], leftovers: [Point], at: Int) -> Int {
+  cycles.count(cycle => cycle.start.at == at)
+    + cycles.count(cycle => cycle.turn.at == at)
+    + times_at(leftovers, at)
+}
+
+// Each turning point is in exactly one cycle or in the leftovers, and they hold nothing else.
+pub spec fn shares_out(cycles: [Cycle], leftovers: [Point], history: [Int]) -> Bool {
+  (every at in 0..history.size {
+    uses_of(cycles, leftovers, at) == if is_turning_point(history, at) { 1 } else { 0 }
+  })
+    and (every cycle in cycles {
+      is_sample_of(cycle.start, history) and is_sample_of(cycle.turn, history)
+    })
+    and (every point in leftovers { is_sample_of(point, history) })
+}
+
+pub spec fn gap(a: Point, b: Point) -> Int { max(a.value - b.value, b.value - a.value) }
+
+// No swing is left that has one at least as large on each side, and so should have closed.
+pub spec fn has_nothing_to_close(points: [Point]) -> Bool {
+  every i in 3..points.size {
+    gap(points[i - 2], points[i - 1])
+      > min(gap(points[i - 3], points[i - 2]), gap(points[i - 1], points[i]))
+  }
+}
+
+// One of the points is at least as high as this value, and one is at least as low.
+pub spec fn spans(points: [Point], value: Int) -> Bool {
+  (any point in points { point.value >= value }) and (any point in points { point.value <= value })
+}
