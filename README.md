@@ -63,5 +63,6 @@ Proved for every history:
 - `count` puts each turning point in exactly one closed cycle or in the leftovers, and uses no other sample.
 - It misses no cycle: no swing between leftovers has one at least as large on each side.
 - The history's highest and lowest levels are among the leftovers.
+- Wherever a history is cut, `join` returns just what `count` does, with the same positions and in the same order. A `Counter` gives the same cycles and leftovers too.
 
 The tests compare the package with a slow model, with the method and the example in ASTM E1049, and with exact damage sums. test/large.stet runs long histories of awkward shapes.

@@ -162,7 +162,7 @@ proof fn open_points_span(points: [Point], i: Int) {
 }
 
 proof fn pairing_keeps_uses(history: [Int], at: Int) {
-  require fits(history, 0)
+  require history.size <= 1 << 56
   claim ends_like(paired(history).open, history)
   claim uses_of(paired(history).closed, paired(history).open, at) == times_at(turns(history), at)
   claim paired(history).open.last() == turns(history).last()
@@ -178,7 +178,7 @@ proof fn pairing_keeps_uses(history: [Int], at: Int) {
 }
 
 proof fn pairing_uses_samples(history: [Int], ties: Ties) {
-  require fits(history, 0)
+  require history.size <= 1 << 56
 
   spec after = after_points([], numbered(history, 0), ties)
   claim is_in_order(after.open)
@@ -204,7 +204,7 @@ spec fn is_count_of(cycles: [Cycle], leftovers: [Point], history: [Int]) -> Bool
 }
 
 proof fn count_shares_out(cycles: [Cycle], leftovers: [Point], history: [Int]) {
-  require fits(history, 0)
+  require history.size <= 1 << 56
   claim if is_count_of(cycles, leftovers, history) { shares_out(cycles, leftovers, history) }
 
   pairing_uses_samples(history, :close)
@@ -218,7 +218,7 @@ proof fn count_shares_out(cycles: [Cycle], leftovers: [Point], history: [Int]) {
 }
 
 proof fn leftovers_are_sound(history: [Int]) {
-  require fits(history, 0)
+  require history.size <= 1 << 56
 
   spec leftovers = paired(history).open
   claim is_in_order(leftovers) and has_nothing_to_close(leftovers)

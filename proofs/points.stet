@@ -2,18 +2,9 @@
 
 part of rainflow
 
+// A proof's numbers have no limit, so this needs some answer for a position that no history has.
 spec fn point_at(at: Int, value: Int) -> Point {
-  Point {
-    at: if 0 <= at <= 1 << 56 { at } else { 0 },
-    value: if -(1 << 63) <= value < 1 << 63 { value } else { 0 },
-  }
-}
-
-// Whether code could hold this history, if it began `offset` samples into a longer one.
-spec fn fits(history: [Int], offset: Int) -> Bool {
-  0 <= offset
-    and offset + history.size <= 1 << 56
-    and every value in history { -(1 << 63) <= value < 1 << 63 }
+  if 0 <= at <= 1 << 56 { Point { at, value } } else { Point { at: 0, value } }
 }
 
 spec fn stays_at(points: [Point], value: Int) -> Bool {
@@ -51,7 +42,7 @@ spec fn ends_like(points: [Point], history: [Int]) -> Bool {
 }
 
 proof fn turns_follow(history: [Int]) {
-  require fits(history, 0)
+  require history.size <= 1 << 56
   claim ends_like(turns(history), history)
   claim is_in_order(turns(history))
   claim every point in turns(history) { is_sample_of(point, history) }
@@ -60,7 +51,7 @@ proof fn turns_follow(history: [Int]) {
 }
 
 proof fn turn_is_found(history: [Int], at: Int) {
-  require fits(history, 0)
+  require history.size <= 1 << 56
   claim times_at(turns(history), at) == if is_turning_point(history, at) { 1 } else { 0 }
 
   if history.size > 0 {
