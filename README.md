@@ -64,5 +64,7 @@ Proved for every history:
 - It misses no cycle: no swing between leftovers has one at least as large on each side.
 - The history's highest and lowest levels are among the leftovers.
 - Wherever a history is cut, `join` returns just what `count` does, with the same positions and in the same order. A `Counter` gives the same cycles and leftovers too.
+- `shorten` either keeps or drops each cycle, and never drops one while it keeps a smaller one. Its history is the kept cycles' points and all the leftovers, in order.
+- It drops nothing as large as the largest swing, and the highest and lowest levels stay.
 
 The tests compare the package with a slow model, with the method and the example in ASTM E1049, and with exact damage sums. test/large.stet runs long histories of awkward shapes.

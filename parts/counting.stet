@@ -8,7 +8,11 @@ pub data Cycle { start: Point, turn: Point }
 
 // The size of the swing from valley to peak, which is twice its amplitude. It's a u64 since two
 // Ints can be further apart than an Int can say.
-pub fn Cycle.range(self) -> u64 { distance(@start.value, @turn.value) }
+pub fn Cycle.range(self) -> u64 {
+  claim result == size_of(self)
+
+  distance(@start.value, @turn.value)
+}
 
 // The level halfway between valley and peak. It's exact for samples up to 2^52 in size.
 pub fn Cycle.mean(self) -> F64 { F64(i128(@start.value) + @turn.value) / 2.0 }
@@ -44,6 +48,11 @@ fn in_order(take cycles: List<Cycle>, take leftovers: List<Point>) -> Count {
 
 // The swings from each leftover to the next, which haven't closed.
 pub fn Count.half_cycles(self) -> List<Cycle> {
+  claim result.size == max(@leftovers.size - 1, 0)
+  claim every i, half in result {
+    half.start == @leftovers[i] and half.turn == @leftovers[i + 1]
+  }
+
   List.filled_by(max(@leftovers.size - 1, 0), i => Cycle {
     start: @leftovers[i],
     turn: @leftovers[i + 1],
@@ -52,6 +61,9 @@ pub fn Count.half_cycles(self) -> List<Cycle> {
 
 // The points of all the cycles and the leftovers, in the order that they came.
 pub fn Count.turning_points(self) -> List<Point> {
+  claim is_permutation(result, @leftovers + @cycles.flat_map(cycle => [cycle.start, cycle.turn]))
+  claim result.sorted((a, b) => a.at < b.at)
+
   var points = copy @leftovers
   for cycle in @cycles { points.extend([cycle.start, cycle.turn]) }
   points.sort_by_int(point => point.at)
@@ -60,10 +72,17 @@ pub fn Count.turning_points(self) -> List<Point> {
 
 // The largest range of any cycle or half cycle, or 0 if there are none.
 pub fn Count.largest_swing(self) -> u64 {
+  spec swings = @cycles + @half_cycles()
+  claim every swing in swings { size_of(swing) <= result }
+  claim result == 0 or any swing in swings { size_of(swing) == result }
+
   max(largest_range(@cycles), largest_range(@half_cycles()))
 }
 
 fn largest_range(cycles: [Cycle]) -> u64 {
+  claim every cycle in cycles { size_of(cycle) <= result }
+  claim result == 0 or any cycle in cycles { size_of(cycle) == result }
+
   var largest: u64 = 0
   for cycle in cycles { largest = max(largest, cycle.range()) }
   largest

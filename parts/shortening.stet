@@ -18,6 +18,28 @@ pub data Shortened {
 // Drops closed cycles, smallest first, until one more would lose over `max_loss` of the damage. It
 // keeps the leftovers, and any cycle that's as large as the largest swing.
 pub fn Count.shorten(self, curve: Curve, max_loss: Share = 0.01) -> Shortened fails BeyondCurve {
+  claim if succeeds {
+    is_permutation(result.dropped + result.kept.cycles, @cycles)
+      and result.kept.leftovers == @leftovers
+      and result.history == result.kept.turning_points().map(point => point.value)
+  }
+
+  // No cycle is dropped while a smaller one is kept.
+  claim if succeeds {
+    every dropped in result.dropped {
+      every kept in result.kept.cycles { size_of(dropped) <= size_of(kept) }
+    }
+  }
+
+  // The largest swing stays. With count's claims, so do the highest and lowest levels.
+  claim if succeeds {
+    every dropped in result.dropped { size_of(dropped) < @largest_swing() }
+  }
+
+  claim if succeeds {
+    every point in @leftovers { result.history.has(point.value) }
+  }
+
   // A cycle is always larger than those nested in it, so they go before it does.
   var dropped = @cycles.sorted_by(cycle => cycle.range())
   (size, loss) = affordable(dropped, curve, @largest_swing(), @damage(curve), max_loss)
@@ -33,6 +55,10 @@ fn affordable(
   total: F64,
   max_loss: Share,
 ) -> (Size, F64) fails BeyondCurve {
+  claim if succeeds {
+    result.0 <= cycles.size and every i in 0..result.0 { size_of(cycles[i]) < largest_swing }
+  }
+
   var loss = 0.0
   for at, cycle in cycles {
     if cycle.range() >= largest_swing { return (at, loss) }

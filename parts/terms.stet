@@ -57,3 +57,5 @@ pub spec fn has_nothing_to_close(points: [Point]) -> Bool {
 pub spec fn spans(points: [Point], value: Int) -> Bool {
   (any point in points { point.value >= value }) and (any point in points { point.value <= value })
 }
+
+pub spec fn size_of(cycle: Cycle) -> Int { gap(cycle.start, cycle.turn) }

@@ -11,6 +11,10 @@ pub type SmallSwings = extended | harmless
 
 // Life against swing size, as straight lines between points on log-log axes.
 pub type Curve { points: List<CurvePoint>, small_swings: SmallSwings } where points.size >= 2
+  // From each point to the next, the range rises and the life doesn't.
+  claim every i in 1..@points.size {
+    @points[i - 1].range < @points[i].range and @points[i - 1].life >= @points[i].life
+  }
 
 // A case that holds a number gives the range of the point that's at fault.
 pub type CurveError =
