@@ -15,13 +15,43 @@ pub fn Row.total(self) -> F64 { F64(@cycles) + F64(@half_cycles) / 2.0 }
 
 // Returns a row for each bin that has a swing in it, in order of range and then of mean.
 pub fn Count.tabulate(self, range_width: BinWidth = 1, mean_width: BinWidth = 1) -> List<Row> {
+  // Each row has just the swings that fall in its bin, and the rows add up to all of them.
+  claim every row in result {
+    row.cycles == @cycles.count(cycle => falls_in(cycle, row.bin, range_width, mean_width))
+      and row.half_cycles
+        == @half_cycles().count(half => falls_in(half, row.bin, range_width, mean_width))
+  }
+
+  claim result.sum(row => row.cycles) == @cycles.size
+  claim result.sum(row => row.half_cycles) == @half_cycles().size
+  claim result.all_distinct(row => row.bin)
+
   var rows = Map<Bin, Row>()
-  for cycle in @cycles {
+  for at, cycle in @cycles {
+    invariant rows.values().sum(row => row.cycles) == at
+      and rows.values().sum(row => row.half_cycles) == 0
+    invariant every bin, row in rows { row.bin == bin and row.half_cycles == 0 }
+    invariant every bin: Bin {
+      (rows.get(bin)?.cycles else 0)
+        == @cycles[..at].count(done => falls_in(done, bin, range_width, mean_width))
+    }
+
     bin = bin_of(cycle, range_width, mean_width)
     rows.get_or_insert(bin, Row { bin, cycles: 0, half_cycles: 0 }).cycles += 1
   }
 
-  for half in @half_cycles() {
+  halves = @half_cycles()
+  for at, half in halves {
+    invariant rows.values().sum(row => row.cycles) == @cycles.size
+      and rows.values().sum(row => row.half_cycles) == at
+    invariant every bin, row in rows { row.bin == bin }
+    invariant every bin: Bin {
+      (rows.get(bin)?.cycles else 0)
+          == @cycles.count(done => falls_in(done, bin, range_width, mean_width))
+        and (rows.get(bin)?.half_cycles else 0)
+          == halves[..at].count(done => falls_in(done, bin, range_width, mean_width))
+    }
+
     bin = bin_of(half, range_width, mean_width)
     rows.get_or_insert(bin, Row { bin, cycles: 0, half_cycles: 0 }).half_cycles += 1
   }
@@ -30,6 +60,10 @@ pub fn Count.tabulate(self, range_width: BinWidth = 1, mean_width: BinWidth = 1)
 }
 
 fn bin_of(cycle: Cycle, range_width: BinWidth, mean_width: BinWidth) -> Bin {
+  claim every bin: Bin {
+    falls_in(cycle, bin, range_width, mean_width) == (bin == result)
+  }
+
   range = cycle.range()
   whole_mean = Int((i128(cycle.start.value) + cycle.turn.value) >> 1)
   Bin {

@@ -59,3 +59,11 @@ pub spec fn spans(points: [Point], value: Int) -> Bool {
 }
 
 pub spec fn size_of(cycle: Cycle) -> Int { gap(cycle.start, cycle.turn) }
+
+// The bin begins at multiples of the widths, and covers the swing's range and its exact mean.
+pub spec fn falls_in(swing: Cycle, bin: Bin, range_width: BinWidth, mean_width: BinWidth) -> Bool {
+  bin.range % range_width == 0
+    and bin.mean % mean_width == 0
+    and bin.range <= size_of(swing) < bin.range + range_width
+    and 2 * bin.mean <= swing.start.value + swing.turn.value < 2 * (bin.mean + mean_width)
+}
