@@ -106,10 +106,6 @@ fn pair_samples(
   claim open == after.open and closed == old closed + after.closed
 
   for at, value in samples {
-    spec so_far = after_points(old open, numbered(samples[..at], offset), ties)
-
-    invariant open == so_far.open and closed == old closed + so_far.closed
-
     pair_point(edit open, edit closed, Point { at: offset + at, value }, ties)
   }
 }

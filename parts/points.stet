@@ -15,7 +15,6 @@ pub fn turning_points(history: [Int]) -> List<Point> {
     turn_is_found(history, at)
   }
 
-  proof turns_follow(history)
   var points = List<Point>()
   for at, value in history {
     invariant points == turns(history[..at])

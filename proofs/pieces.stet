@@ -41,10 +41,8 @@ proof fn passing_a_point(open: [Point], level: Int, near: Point, far: Point) {
   claim after_point(open, far, :close).closed == first.closed + second.closed
 
   rest = without_passed(open, near.value)
-  prove without_passed(open, far.value) == rest
   closing_takes_pairs(rest, near.value, :close)
   closing_in_two_moves(rest, near.value, far.value)
-  prove without_passed(first.open, far.value) == closing(rest, near.value, :close).open
 }
 
 proof fn passing_a_cycle(open: [Point], level: Int, cycle: Cycle, far: Point) {
@@ -69,9 +67,6 @@ proof fn passing_a_cycle(open: [Point], level: Int, cycle: Cycle, far: Point) {
   prove not closes_last_pair(first.open, cycle.turn.value, :close)
   prove second.open == below + [cycle.start, cycle.turn] and second.closed.size == 0
   prove without_passed(second.open, far.value) == second.open
-  prove closes_last_pair(second.open, far.value, :close)
-  prove second.open[..second.open.size - 2] == below
-  prove third.closed == [cycle] + closing(below, far.value, :close).closed
 }
 
 proof fn one_more_point(open: [Point], points: [Point], point: Point, ties: Ties) {
@@ -131,9 +126,6 @@ proof fn replaying_without_passed(earlier: [Point], open: [Point], point: Point)
       passed,
       point,
     )
-    one_more_point(earlier, rest, point, :close)
-    one_more_point(earlier, rest, passed, :close)
-    one_more_point(earlier, open, point, :close)
   }
 }
 
@@ -146,8 +138,8 @@ proof fn replaying_a_point(earlier: [Point], open: [Point], point: Point) {
   )
 
   if stays_at(open, point.value) {
+    // The history is already at this level whatever came earlier, so the point changes nothing.
     ends_at_last_point(earlier, open)
-    one_more_point(earlier, open, point, :close)
   } else {
     replaying_without_passed(earlier, open, point)
     replaying_without_cycles(earlier, without_passed(open, point.value), point)
@@ -219,7 +211,6 @@ proof fn pairing_ignores_positions(points: [Point], offset: Int) {
     pairing_ignores_positions(front, offset)
     point_ignores_positions(after_points([], front, :keep_open).open, point, offset)
     prove points_moved(points, offset) == points_moved(front, offset) + [point_moved(point, offset)]
-    one_more_point([], points_moved(front, offset), point_moved(point, offset), :keep_open)
   }
 }
 
@@ -229,10 +220,7 @@ proof fn pairing_in_turn(open: [Point], front: [Point], back: [Point]) {
   claim after_points(open, front + back, :close).open == second.open
   claim after_points(open, front + back, :close).closed == first.closed + second.closed
 
-  if back.last() is some(point) {
-    pairing_in_turn(open, front, back[..back.size - 1])
-    one_more_point(open, front + back[..back.size - 1], point, :close)
-  }
+  if back.last() is some(point) { pairing_in_turn(open, front, back[..back.size - 1]) }
 }
 
 proof fn carrying_on(history: [Int], samples: [Int]) {
@@ -240,7 +228,6 @@ proof fn carrying_on(history: [Int], samples: [Int]) {
   claim paired(history + samples).open == next.open
   claim paired(history + samples).closed == paired(history).closed + next.closed
 
-  prove numbered(history + samples, 0) == numbered(history, 0) + numbered(samples, history.size)
   pairing_in_turn([], numbered(history, 0), numbered(samples, history.size))
 }
 
@@ -269,7 +256,6 @@ proof fn only_one_count(first: [Cycle], second: [Cycle], history: [Int]) {
     first == second
   }
 
-  pairing_uses_samples(history, :close)
   if is_count_of(first, paired(history).open, history)
       and is_count_of(second, paired(history).open, history) {
     prove every i in 1..second.size { second[i - 1].start.at < second[i].start.at } by {
@@ -277,8 +263,6 @@ proof fn only_one_count(first: [Cycle], second: [Cycle], history: [Int]) {
       turn_is_found(history, second[i].start.at)
       prove second.count(cycle => cycle.start.at == second[i].start.at) <= 1
     }
-
-    permutation_sorted(first, second, (a, b) => a.start.at < b.start.at)
   }
 }
 

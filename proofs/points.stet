@@ -62,10 +62,9 @@ proof fn turn_is_found(history: [Int], at: Int) {
       last = turns(earlier)[turns(earlier).size - 1]
       if at < last.at {
         prove is_turning_point(history, at) == is_turning_point(earlier, at)
-      } else if at == last.at {
-        prove is_turning_point(earlier, at)
       } else {
-        prove not is_turning_point(earlier, at)
+        // Only the start of the last flat stretch can stop being a turning point.
+        prove is_turning_point(earlier, at) == (at == last.at)
       }
     }
   }
