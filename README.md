@@ -66,6 +66,7 @@ Proved for every history:
 - Wherever a history is cut, `join` returns just what `count` does, with the same positions and in the same order. A `Counter` gives the same cycles and leftovers too.
 - `shorten` either keeps or drops each cycle, and never drops one while it keeps a smaller one. Its history is the kept cycles' points and all the leftovers, in order.
 - It drops nothing as large as the largest swing, and the highest and lowest levels stay.
+- `damage` and `shorten` fail just when a swing is beyond the curve.
 - Each row of the table has just the cycles and half cycles in its bin, no bin has two rows, and the rows add up to all of them.
 
 Only tested:

@@ -18,6 +18,7 @@ pub data Shortened {
 // Drops closed cycles, smallest first, until one more would lose over `max_loss` of the damage. It
 // keeps the leftovers, and any cycle that's as large as the largest swing.
 pub fn Count.shorten(self, curve: Curve, max_loss: Share = 0.01) -> Shortened fails BeyondCurve {
+  claim fails == (@largest_swing() > curve.end())
   claim if succeeds {
     is_permutation(result.dropped + result.kept.cycles, @cycles)
       and result.kept.leftovers == @leftovers
@@ -55,6 +56,7 @@ fn affordable(
   total: F64,
   max_loss: Share,
 ) -> (Size, F64) fails BeyondCurve {
+  claim if largest_swing <= curve.end() { succeeds }
   claim if succeeds {
     result.0 <= cycles.size and every i in 0..result.0 { size_of(cycles[i]) < largest_swing }
   }

@@ -63,11 +63,15 @@ pub fn Curve.new(points: [CurvePoint], small_swings: SmallSwings = :extended) ->
   Curve { points: ordered, small_swings }
 }
 
+// The largest range that the curve gives a life for.
+pub fn Curve.end(self) -> u64 { @points[@points.size - 1].range }
+
 // The number of cycles of this range that a part lasts for, which is infinite if they're harmless.
 pub fn Curve.life(self, range: u64) -> F64 fails BeyondCurve {
+  claim fails == (range > @end())
+
   next = @points.partition_point(point => point.range < range)
-  above = @points.get(next)
-    else fail BeyondCurve { range, curve_end: @points[@points.size - 1].range }
+  above = @points.get(next) else fail BeyondCurve { range, curve_end: @end() }
   if above.range == range { return F64(above.life) }
   if next > 0 { return life_on_line(@points[next - 1], above, range) }
   if range == 0 or @small_swings is :harmless { return F64.infinity() }
@@ -88,12 +92,16 @@ fn log_ratio(a: u64, b: u64) -> F64 {
 // cycle uses 1 / life, and each half cycle half of that. The order of the cycles makes no
 // difference, even to the rounding.
 pub fn Count.damage(self, curve: Curve) -> F64 fails BeyondCurve {
+  claim fails == (@largest_swing() > curve.end())
+
   // A failure names the largest swing, which tells the caller how far the curve has to reach.
   _ = curve.life(@largest_swing())
   curve.damage_of(@cycles) + curve.damage_of(@half_cycles()) / 2.0
 }
 
 fn Curve.damage_of(self, cycles: [Cycle]) -> F64 fails BeyondCurve {
+  claim if cycles.all(cycle => size_of(cycle) <= @end()) { succeeds }
+
   var ranges = cycles.map(cycle => cycle.range()), damage = 0.0
   numbers.sort_u64s(edit ranges)
   for alike in ranges.chunks_by(range => range) { damage += F64(alike.size) / @life(alike[0]) }
