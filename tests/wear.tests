@@ -1,4 +1,4 @@
-import rainflow { BeyondCurve, Count, Counter, Curve, CurvePoint, SmallSwings, count }
+import rainflow { BeyondCurve, Count, Counter, Curve, CurveError, CurvePoint, SmallSwings, count }
 import ./model { Level, astm_history, cubic_curve }
 
 fn curve_of(points: [(u64, u64)], small_swings: SmallSwings = :extended) -> Curve {
@@ -91,4 +91,12 @@ test "a counter's damage can be added up as it goes" (pieces: List<List<Level>>)
 
   damage += Count { leftovers: counter.leftovers }.damage(curve)
   expect is_close(damage, count(pieces.flat_map(piece => model.history_of(piece))).damage(curve))
+}
+
+test "a refusal names the range that's at fault" {
+  expect "{BeyondCurve { range: 500, curve_end: 100 }}"
+    == "a swing of 500 is beyond the curve, which ends at 100"
+  expect "{CurveError.zero_life(5)}" == "the life at range 5 is 0"
+  expect "{CurveError.two_lives(5)}" == "range 5 has two different lives"
+  expect "{CurveError.life_rises(5)}" == "the life at range 5 is longer than at a smaller range"
 }
