@@ -1,4 +1,8 @@
-// Breaks an irregular history of whole numbers into nested cycles by rainflow counting.
+// Breaks an irregular history of whole numbers into nested cycles by rainflow counting, estimates
+// the wear that they do, and finds a shorter history that does nearly as much. Start from `count`.
+//
+// The code is in parts/. Its claims are worded in the terms of parts/terms.stet, and proofs/ has
+// the lemmas behind them.
 
 pub module
 
