@@ -1,7 +1,7 @@
 // A slow, plain version of the package, written from the definitions. It shares only the data
 // types.
 
-import rainflow { Count, Curve, CurvePoint, Cycle, Point }
+import rainflow { Count, Curve, CurvePoint, Cycle, Point, SmallSwings }
 
 // With so few levels, a generated history is full of ties and flat stretches.
 pub type Level = Int where -3 <= it <= 3
@@ -78,6 +78,60 @@ pub fn cubic_damage(counted: Count) -> Int {
   var damage = counted.cycles.sum(cycle => 2 * Int(gap(cycle.start, cycle.turn)).pow(3))
   for i in 1..counted.leftovers.size {
     damage += Int(gap(counted.leftovers[i - 1], counted.leftovers[i])).pow(3)
+  }
+
+  damage
+}
+
+pub type Width = Int where 1 <= it <= 3
+
+// How far life falls along one line of a curve.
+pub table Slope | divisor: Int {
+  level         | 1
+  gentle        | 2
+  steep         | 50
+}
+
+pub data Line { width: Width, slope: Slope }
+
+// The shape of a curve. Its two knees, and any fatigue limit, fall among the swings of a few
+// Levels.
+pub data Sketch { first_range: Width, lines: [Line; 3], small_swings: SmallSwings }
+
+// A curve's points in order, which the model reads for itself.
+pub data Chart { points: List<CurvePoint>, small_swings: SmallSwings }
+
+// The chart has a range of `unit` for each of the sketch's, and reaches at least 7 of those.
+pub fn Sketch.chart(self, unit: Int) -> Chart {
+  var range = Int(@first_range), life = 3_000_000
+  var points: List<CurvePoint> = [CurvePoint { range: u64(range * unit), life: u64(life) }]
+  for i, line in @lines {
+    range += line.width
+    if i == @lines.size - 1 { range = max(range, 7) }
+    life /= line.slope.divisor
+    points.push(CurvePoint { range: u64(range * unit), life: u64(life) })
+  }
+
+  Chart { points, small_swings: @small_swings }
+}
+
+pub fn Chart.curve(self) -> Curve { Curve(@points, @small_swings) }
+
+// The share of a part's life that one cycle of this range uses up.
+pub fn Chart.cost(self, range: i128) -> F64 {
+  if range < @points[0].range and @small_swings is :harmless { return 0.0 }
+  var i = 1
+  while @points[i].range < range { i += 1 }
+  (left, right) = (@points[i - 1], @points[i])
+  exponent = (F64(left.life) / F64(right.life)).ln() / (F64(right.range) / F64(left.range)).ln()
+  (F64(range) / F64(left.range)).pow(exponent) / F64(left.life)
+}
+
+pub fn Chart.damage(self, counted: Count) -> F64 {
+  var damage = 0.0
+  for cycle in counted.cycles { damage += @cost(gap(cycle.start, cycle.turn)) }
+  for i in 1..counted.leftovers.size {
+    damage += @cost(gap(counted.leftovers[i - 1], counted.leftovers[i])) / 2.0
   }
 
   damage

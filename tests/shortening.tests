@@ -1,5 +1,7 @@
-import rainflow { BeyondCurve, Count, Curve, CurvePoint, count }
-import ./model { Level, cubic_curve }
+import arrays
+import rainflow { BeyondCurve, Count, Curve, CurvePoint, SmallSwings, count }
+import random
+import ./model { Chart, Level, Line, Sketch, Slope, cubic_curve }
 
 fn shortened(history: [Int], max_loss: F64) -> List<Int> {
   count(history).shorten(cubic_curve(), max_loss).history
@@ -88,4 +90,68 @@ test "shortening keeps its rules on every small history" {
     if count(history).cycles.is_empty() { continue }
     for max_loss in [0.0, 0.07, 0.4, 1.0] { check_shortening(history, max_loss) }
   }
+}
+
+// Tries the rules about damage, by what the model says that each swing costs on this curve.
+fn check_loss(history: [Int], chart: Chart, max_loss: F64) {
+  original = model.count(history)
+  short = count(history).shorten(chart.curve(), max_loss)
+  recount = model.count(short.history)
+  expect model.values(recount.cycles) == model.values(short.kept.cycles)
+  expect model.values(recount.half_cycles()) == model.values(original.half_cycles())
+
+  total = chart.damage(original)
+  lost = chart.damage(Count { cycles: short.dropped })
+  rounding = 1e-12 * total
+  expect chart.damage(recount).is_near(total - lost, rounding)
+  expect lost <= max_loss * total * (1.0 + 1e-12)
+  expect short.loss <= max_loss
+  expect short.loss.is_near(if total == 0.0 { 0.0 } else { lost / total }, 1e-12)
+
+  largest = (history.max() else 0) - (history.min() else 0)
+  expect short.dropped.all(cycle => cycle.range() < largest)
+  for cycle in short.kept.cycles {
+    cost = chart.cost(cycle.range())
+    expect short.dropped.all(dropped => chart.cost(dropped.range()) <= cost * (1.0 + 1e-12))
+
+    // No other cycle could have gone too. A harmless one always could.
+    expect cycle.range() == largest or (cost > 0.0 and lost + cost > max_loss * total - rounding)
+  }
+}
+
+test "the least damaging cycles go first on any curve" (
+  history: List<i8>,
+  sketch: Sketch,
+  percent: Percent,
+) {
+  check_loss(history.map(sample => Int(sample)), sketch.chart(40), F64(percent) / 100.0)
+}
+
+test "the least damaging cycles go first when they're right on a curve's points" (
+  levels: List<Level>,
+  sketch: Sketch,
+  percent: Percent,
+) {
+  check_loss(model.history_of(levels), sketch.chart(1), F64(percent) / 100.0)
+}
+
+test "a history with cycles of every size is shortened on every shape of curve" {
+  var rng = random.new(3)
+  history = List.filled_by(80, _ => rng.below(15))
+  slopes = [each(Slope.all), each(Slope.all), each(Slope.all)]
+  lines = arrays.map(slopes, slope => Line { width: 1, slope })
+  chart = Sketch { first_range: 2, lines, small_swings: each(SmallSwings.all) }.chart(2)
+  for max_loss in [0.0, 0.001, 0.01, 0.1, 0.5, 1.0] { check_loss(history, chart, max_loss) }
+}
+
+test "on a level stretch, where cycles cost the same, the smaller goes first" {
+  level = Curve([CurvePoint { range: 1, life: 8 }, CurvePoint { range: 1000, life: 8 }])
+  expect count(nested).shorten(level, 0.5).history == [0, 70, 30, 100]
+}
+
+test "a cycle that costs just what's allowed is dropped" {
+  level = Curve([CurvePoint { range: 1, life: 8 }, CurvePoint { range: 1000, life: 8 }])
+  counted = count([0, 9, 5, 10, 0])
+  expect counted.shorten(level, 0.5).history == [0, 10, 0]
+  expect counted.shorten(level, 0.499_999_999).dropped.is_empty()
 }

@@ -1,5 +1,5 @@
 import rainflow { BeyondCurve, Count, Counter, Curve, CurveError, CurvePoint, SmallSwings, count }
-import ./model { Level, astm_history, cubic_curve }
+import ./model { Level, Sketch, astm_history, cubic_curve }
 
 fn curve_of(points: [(u64, u64)], small_swings: SmallSwings = :extended) -> Curve {
   Curve(points.map(((range, life)) => CurvePoint { range, life }), small_swings)
@@ -80,6 +80,20 @@ test "damage adds up each swing's share, in any order" (history: List<i8>) {
   damage = counted.damage(cubic_curve())
   expect is_close(damage, F64(model.cubic_damage(counted)) / 2e9)
   expect Count { ..counted, cycles: counted.cycles.reversed() }.damage(cubic_curve()) == damage
+}
+
+test "life is the model's on each line of a curve, and below the first" (sketch: Sketch) {
+  chart = sketch.chart(5)
+  curve = chart.curve()
+  for range in 1..=Int(curve.end()) {
+    expect is_close(1.0 / curve.life(u64(range)), chart.cost(range))
+  }
+}
+
+test "damage is the model's on a curve with knees" (history: List<i8>, sketch: Sketch) {
+  chart = sketch.chart(40)
+  counted = count(history.map(sample => Int(sample)))
+  expect is_close(counted.damage(chart.curve()), chart.damage(counted))
 }
 
 test "a counter's damage can be added up as it goes" (pieces: List<List<Level>>) {
