@@ -67,3 +67,34 @@ pub spec fn falls_in(swing: Cycle, bin: Bin, range_width: BinWidth, mean_width: 
     and bin.range <= size_of(swing) < bin.range + range_width
     and 2 * bin.mean <= swing.start.value + swing.turn.value < 2 * (bin.mean + mean_width)
 }
+
+// The points make a curve: two of them differ, none has a range or life of 0, no range has two
+// lives, and life never rises with range.
+pub spec fn makes_a_curve(points: [CurvePoint]) -> Bool {
+  (any a in points {
+    any b in points { a != b }
+  })
+    and (every a in points { a.range > 0 and a.life > 0 })
+    and every a in points {
+      every b in points {
+        if a.range <= b.range { a.life >= b.life }
+      }
+    }
+}
+
+// The points really have this fault, at the range that it names.
+pub spec fn has_fault(points: [CurvePoint], fault: CurveError) -> Bool {
+  match fault {
+    :too_few_points => every a in points {
+      every b in points { a == b }
+    }
+    :zero_range => any a in points { a.range == 0 }
+    :zero_life(range) => any a in points { a.range == range and a.life == 0 }
+    :two_lives(range) => any a in points {
+      any b in points { a.range == range and b.range == range and a.life != b.life }
+    }
+    :life_rises(range) => any a in points {
+      any b in points { a.range < range and b.range == range and a.life < b.life }
+    }
+  }
+}

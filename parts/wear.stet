@@ -11,9 +11,13 @@ pub type SmallSwings = extended | harmless
 
 // Life against swing size, as straight lines between points on log-log axes.
 pub type Curve { points: List<CurvePoint>, small_swings: SmallSwings } where points.size >= 2
-  // From each point to the next, the range rises and the life doesn't.
-  claim every i in 1..@points.size {
-    @points[i - 1].range < @points[i].range and @points[i - 1].life >= @points[i].life
+  claim every point in @points { point.range > 0 and point.life > 0 }
+
+  // From each point to any later one, the range rises and the life doesn't.
+  claim every j in 0..@points.size {
+    every i in 0..j {
+      @points[i].range < @points[j].range and @points[i].life >= @points[j].life
+    }
   }
 
 // A case that holds a number gives the range of the point that's at fault.
@@ -50,6 +54,16 @@ BeyondCurve is Shown {
 // the least damaging.
 pub fn Curve.new(points: [CurvePoint], small_swings: SmallSwings = :extended) -> Curve
     fails CurveError {
+  claim succeeds == makes_a_curve(points)
+  claim if fails CurveError(fault) { has_fault(points, fault) }
+
+  // The curve holds just what it was given.
+  claim if succeeds {
+    (every point in points { result.points.has(point) })
+      and (every point in result.points { points.has(point) })
+      and result.small_swings == small_swings
+  }
+
   var ordered = points.sorted_by(point => point.range)
   ordered.dedup()
   if ordered.size < 2 { fail :too_few_points }
@@ -60,17 +74,44 @@ pub fn Curve.new(points: [CurvePoint], small_swings: SmallSwings = :extended) ->
     if i > 0 and point.life > ordered[i - 1].life { fail :life_rises(point.range) }
   }
 
+  prove every j in 0..ordered.size {
+    every i in 0..j {
+      ordered[i].range < ordered[j].range and ordered[i].life >= ordered[j].life
+    }
+  }
+
+  prove every point in points { ordered.has(point) }
+  prove every a in ordered {
+    every b in ordered {
+      if a.range <= b.range { a.life >= b.life }
+    }
+  }
+
   Curve { points: ordered, small_swings }
 }
 
 // The largest range that the curve gives a life for.
-pub fn Curve.end(self) -> u64 { @points[@points.size - 1].range }
+pub fn Curve.end(self) -> u64 {
+  claim every point in @points { point.range <= result }
+  claim any point in @points { point.range == result }
+
+  @points[@points.size - 1].range
+}
 
 // The number of cycles of this range that a part lasts for, which is infinite if they're harmless.
 pub fn Curve.life(self, range: u64) -> F64 fails BeyondCurve {
   claim fails == (range > @end())
+  claim if fails BeyondCurve(beyond) { beyond.range == range and beyond.curve_end == @end() }
+  claim every point in @points {
+    if point.range == range { succeeds and identical(result, F64(point.life)) }
+  }
 
   next = @points.partition_point(point => point.range < range)
+  prove every i, point in @points { (point.range < range) == (i < next) }
+  prove every i, point in @points {
+    if point.range == range { i == next }
+  }
+
   above = @points.get(next) else fail BeyondCurve { range, curve_end: @end() }
   if above.range == range { return F64(above.life) }
   if next > 0 { return life_on_line(@points[next - 1], above, range) }
@@ -95,6 +136,10 @@ pub fn Count.damage(self, curve: Curve) -> F64 fails BeyondCurve {
   claim fails == (@largest_swing() > curve.end())
 
   // A failure names the largest swing, which tells the caller how far the curve has to reach.
+  claim if fails BeyondCurve(beyond) {
+    beyond.range == @largest_swing() and beyond.curve_end == curve.end()
+  }
+
   _ = curve.life(@largest_swing())
   curve.damage_of(@cycles) + curve.damage_of(@half_cycles()) / 2.0
 }

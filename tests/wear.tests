@@ -110,6 +110,8 @@ test "a counter's damage can be added up as it goes" (pieces: List<List<Level>>)
 test "a refusal names the range that's at fault" {
   expect "{BeyondCurve { range: 500, curve_end: 100 }}"
     == "a swing of 500 is beyond the curve, which ends at 100"
+  expect "{CurveError.too_few_points}" == "a curve needs at least two different points"
+  expect "{CurveError.zero_range}" == "a curve can't have a point at range 0"
   expect "{CurveError.zero_life(5)}" == "the life at range 5 is 0"
   expect "{CurveError.two_lives(5)}" == "range 5 has two different lives"
   expect "{CurveError.life_rises(5)}" == "the life at range 5 is longer than at a smaller range"
