@@ -32,6 +32,16 @@ pub fn Count.shorten(self, curve: Curve, max_loss: Share = 0.01) -> Shortened fa
     }
   }
 
+  // Nor while a less damaging one is kept, which a part would last longer under.
+  claim if succeeds and curve.has_int_lives() {
+    every dropped in result.dropped {
+      every kept in result.kept.cycles {
+        curve.life(dropped.range()) >= curve.life(kept.range())
+          or curve.is_one_slope(size_of(dropped), size_of(kept))
+      }
+    }
+  }
+
   // The largest swing stays. With count's claims, so do the highest and lowest levels.
   claim if succeeds {
     every dropped in result.dropped { size_of(dropped) < @largest_swing() }
@@ -45,6 +55,17 @@ pub fn Count.shorten(self, curve: Curve, max_loss: Share = 0.01) -> Shortened fa
   var dropped = @cycles.sorted_by(cycle => cycle.range())
   (size, loss) = affordable(dropped, curve, @largest_swing(), @damage(curve), max_loss)
   kept = in_order(dropped.split_off(size), @leftovers)
+  prove every gone in dropped {
+    every cycle in kept.cycles {
+      if curve.has_int_lives() {
+        curve.life(gone.range()) >= curve.life(cycle.range())
+          or curve.is_one_slope(size_of(gone), size_of(cycle))
+      }
+    }
+  } by {
+    life_never_rises(curve, gone.range(), cycle.range())
+  }
+
   Shortened { history: kept.turning_points().map(point => point.value), kept, dropped, loss }
 }
 

@@ -98,3 +98,25 @@ pub spec fn has_fault(points: [CurvePoint], fault: CurveError) -> Bool {
     }
   }
 }
+
+// A swing of this range is nothing at all, or is below the curve's fatigue limit.
+pub spec fn Curve.is_harmless(self, range: Int) -> Bool {
+  range == 0 or (@small_swings is :harmless and every point in @points { range < point.range })
+}
+
+// The prover can't tell how a larger number converts to a float, so claims that compare lives stop
+// here.
+pub spec fn Curve.has_int_lives(self) -> Bool {
+  every point in @points { point.life < 1 << 63 }
+}
+
+// Two different ranges are inside one falling line of the curve, or on its extension to small
+// swings. Their lives are then in the order that `pow` gives them, which the prover can't follow.
+pub spec fn Curve.is_one_slope(self, smaller: Int, larger: Int) -> Bool {
+  smaller < larger
+    and ((@small_swings is :extended and larger < @points[0].range) or any i in 1..@points.size {
+      @points[i - 1].range < smaller
+        and larger < @points[i].range
+        and @points[i - 1].life > @points[i].life
+    })
+}

@@ -106,6 +106,16 @@ pub fn Curve.life(self, range: u64) -> F64 fails BeyondCurve {
     if point.range == range { succeeds and identical(result, F64(point.life)) }
   }
 
+  claim if @is_harmless(range) { succeeds and identical(result, F64.infinity()) }
+
+  // A swing lasts no longer than at any smaller point, and no less than at any larger one.
+  claim if succeeds and @has_int_lives() {
+    every point in @points {
+      (if point.range <= range { result <= F64(point.life) })
+        and (if point.range >= range { result >= F64(point.life) })
+    }
+  }
+
   next = @points.partition_point(point => point.range < range)
   prove every i, point in @points { (point.range < range) == (i < next) }
   prove every i, point in @points {
@@ -113,10 +123,26 @@ pub fn Curve.life(self, range: u64) -> F64 fails BeyondCurve {
   }
 
   above = @points.get(next) else fail BeyondCurve { range, curve_end: @end() }
+  proof lives_fall_as_floats(self, next)
   if above.range == range { return F64(above.life) }
-  if next > 0 { return life_on_line(@points[next - 1], above, range) }
+
+  if next > 0 {
+    proof lives_fall_as_floats(self, next - 1)
+    below = @points[next - 1]
+    return kept_between(life_on_line(below, above, range), F64(above.life), F64(below.life))
+  }
+
   if range == 0 or @small_swings is :harmless { return F64.infinity() }
-  life_on_line(@points[0], @points[1], range)
+  kept_between(life_on_line(above, @points[1], range), F64(above.life), F64.infinity())
+}
+
+// Rounding can take a line just past the life at its end, and a swing there would then do more
+// damage than a larger one.
+fn kept_between(life: F64, shortest: F64, longest: F64) -> F64 {
+  claim if shortest <= longest { shortest <= result <= longest }
+  claim if shortest <= life <= longest { result == life }
+
+  life.max_ignoring_nan(shortest).min_ignoring_nan(longest)
 }
 
 fn life_on_line(first: CurvePoint, second: CurvePoint, range: u64) -> F64 {

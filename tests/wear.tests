@@ -47,6 +47,17 @@ test "points that are too close for floats to tell apart still make a line" {
   expect is_close(curve_of([(top - 2, 100), (top, 1)]).life(top - 1), 10.0)
 }
 
+test "rounding doesn't make a swing just below a knee more damaging than one beyond it" {
+  knee: u64 = 1 << 50
+  curve = curve_of([(1, 49), (knee, 1), (4 * knee, 1)])
+  expect curve.life(knee - 1) >= curve.life(knee + 1)
+}
+
+test "on a curve with knees, life never rises, even by rounding" (sketch: Sketch) {
+  curve = sketch.chart(40).curve()
+  for range in 0..Int(curve.end()) { expect curve.life(u64(range)) >= curve.life(u64(range + 1)) }
+}
+
 test "on any curve, a larger swing never lasts longer" (
   ranges: [u64; 3],
   lives: [u64; 3],
