@@ -42,6 +42,22 @@ pub fn Count.shorten(self, curve: Curve, max_loss: Share = 0.01) -> Shortened fa
     }
   }
 
+  // The loss is the dropped cycles' share of the damage, and is no more than was allowed.
+  claim if succeeds {
+    identical(result.loss, share_of(result.dropped, curve, @damage(curve)))
+      and result.loss <= max_loss
+  }
+
+  // It drops all that it may: the smallest cycle that's kept would have lost too much.
+  claim if succeeds {
+    every next in result.kept.cycles {
+      if size_of(next) < @largest_swing()
+          and every kept in result.kept.cycles { size_of(next) <= size_of(kept) } {
+        not (share_of(result.dropped + [next], curve, @damage(curve)) <= max_loss)
+      }
+    }
+  }
+
   // The largest swing stays. With count's claims, so do the highest and lowest levels.
   claim if succeeds {
     every dropped in result.dropped { size_of(dropped) < @largest_swing() }
@@ -53,19 +69,12 @@ pub fn Count.shorten(self, curve: Curve, max_loss: Share = 0.01) -> Shortened fa
 
   // A cycle is always larger than those nested in it, so they go before it does.
   var dropped = @cycles.sorted_by(cycle => cycle.range())
-  (size, loss) = affordable(dropped, curve, @largest_swing(), @damage(curve), max_loss)
+  spec by_size = dropped
+  total = @damage(curve)
+  (size, loss) = affordable(dropped, curve, @largest_swing(), total, max_loss)
   kept = in_order(dropped.split_off(size), @leftovers)
-  prove every gone in dropped {
-    every cycle in kept.cycles {
-      if curve.has_int_lives() {
-        curve.life(gone.range()) >= curve.life(cycle.range())
-          or curve.is_one_slope(size_of(gone), size_of(cycle))
-      }
-    }
-  } by {
-    life_never_rises(curve, gone.range(), cycle.range())
-  }
-
+  proof smaller_ones_do_less_damage(curve, dropped, kept.cycles)
+  proof any_smallest_is_next(by_size, size, kept.cycles, curve, total)
   Shortened { history: kept.turning_points().map(point => point.value), kept, dropped, loss }
 }
 
@@ -82,13 +91,23 @@ fn affordable(
     result.0 <= cycles.size and every i in 0..result.0 { size_of(cycles[i]) < largest_swing }
   }
 
+  claim if succeeds {
+    identical(result.1, share_of(cycles[..result.0], curve, total)) and result.1 <= max_loss
+  }
+
+  claim if succeeds and cycles.get(result.0) is some(next) and size_of(next) < largest_swing {
+    not (share_of(cycles[..result.0 + 1], curve, total) <= max_loss)
+  }
+
   var loss = 0.0
   for at, cycle in cycles {
+    invariant identical(loss, share_of(cycles[..at], curve, total)) and loss <= max_loss
+
     if cycle.range() >= largest_swing { return (at, loss) }
 
     // If no swing does any damage, then none of it can be lost.
     with_cycle = if total == 0.0 { 0.0 } else { loss + 1.0 / curve.life(cycle.range()) / total }
-    if with_cycle > max_loss { return (at, loss) }
+    if not (with_cycle <= max_loss) { return (at, loss) }
     loss = with_cycle
   }
 

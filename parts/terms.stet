@@ -120,3 +120,16 @@ pub spec fn Curve.is_one_slope(self, smaller: Int, larger: Int) -> Bool {
         and @points[i - 1].life > @points[i].life
     })
 }
+
+// The number of cycles of this size that a part lasts for, or 0 if they're beyond the curve.
+pub spec fn Curve.life_at(self, size: Int) -> F64 {
+  if not (0 <= size <= @end()) { return 0.0 }
+  @life(u64(size)) catch _ { 0.0 }
+}
+
+// The share of a total damage that these cycles do, added up in their order.
+pub spec fn share_of(cycles: [Cycle], curve: Curve, total: F64) -> F64 {
+  last = cycles.last() else return 0.0
+  if total == 0.0 { return 0.0 }
+  share_of(cycles[..cycles.size - 1], curve, total) + 1.0 / curve.life_at(size_of(last)) / total
+}

@@ -35,3 +35,40 @@ proof fn life_never_rises(curve: Curve, smaller: u64, larger: u64) {
     prove curve.life(larger) >= F64(curve.points[0].life)
   }
 }
+
+proof fn smaller_ones_do_less_damage(curve: Curve, smaller: [Cycle], larger: [Cycle]) {
+  claim every a in smaller {
+    every b in larger {
+      if size_of(a) <= size_of(b) <= curve.end() and curve.has_int_lives() {
+        curve.life(a.range()) >= curve.life(b.range()) or curve.is_one_slope(size_of(a), size_of(b))
+      }
+    }
+  } by {
+    life_never_rises(curve, a.range(), b.range())
+  }
+}
+
+// All the smallest of the kept cycles cost the same as the one that would have gone next.
+proof fn any_smallest_is_next(
+  by_size: [Cycle],
+  size: Int,
+  kept: [Cycle],
+  curve: Curve,
+  total: F64,
+) {
+  require 0 <= size <= by_size.size, is_permutation(kept, by_size[size..])
+  require by_size.sorted((a, b) => size_of(a) < size_of(b))
+  claim every next in kept {
+    if every other in kept { size_of(next) <= size_of(other) } {
+      size < by_size.size
+        and size_of(next) == size_of(by_size[size])
+        and identical(
+          share_of(by_size[..size] + [next], curve, total),
+          share_of(by_size[..size + 1], curve, total),
+        )
+    }
+  } by {
+    prove kept.has(by_size[size])
+    prove size_of(next) == size_of(by_size[size])
+  }
+}
