@@ -70,6 +70,7 @@ Proved for every history:
 - It drops nothing as large as the largest swing, and the highest and lowest levels stay.
 - A `Curve` holds just the points that it was given, ends at their largest range, and gives each point's own life there.
 - A curve is refused just when it lacks two different points, has a range or life of 0, gives one range two lives, or has life rising with range. The refusal names a fault that's really there.
+- `damage` counts each cycle once and each half cycle as a half, over the life at its range.
 - `damage` and `shorten` fail just when a swing is beyond the curve.
 - Each row of the table has just the cycles and half cycles in its bin, no bin has two rows, and the rows add up to all of them.
 

@@ -127,6 +127,18 @@ pub spec fn Curve.life_at(self, size: Int) -> F64 {
   @life(u64(size)) catch _ { 0.0 }
 }
 
+// Miner's rule for the swings that are smaller than `limit`: for each size from the smallest up,
+// the number of swings of that size over the life there.
+pub spec fn damage_below(limit: Int, swings: [Cycle], curve: Curve) -> F64 {
+  require swings.size <= 1 << 56
+  decreases limit
+
+  if limit <= 0 { return 0.0 }
+  smaller = damage_below(limit - 1, swings, curve)
+  alike = swings.count(swing => size_of(swing) == limit - 1)
+  if alike == 0 { smaller } else { smaller + F64(alike) / curve.life_at(limit - 1) }
+}
+
 // The share of a total damage that these cycles do, added up in their order.
 pub spec fn share_of(cycles: [Cycle], curve: Curve, total: F64) -> F64 {
   last = cycles.last() else return 0.0

@@ -161,6 +161,15 @@ fn log_ratio(a: u64, b: u64) -> F64 {
 pub fn Count.damage(self, curve: Curve) -> F64 fails BeyondCurve {
   claim fails == (@largest_swing() > curve.end())
 
+  // Each cycle counts once, and each half cycle half as much.
+  claim if succeeds {
+    identical(
+      result,
+      damage_below(curve.end() + 1, @cycles, curve)
+        + damage_below(curve.end() + 1, @half_cycles(), curve) / 2.0,
+    )
+  }
+
   // A failure names the largest swing, which tells the caller how far the curve has to reach.
   claim if fails BeyondCurve(beyond) {
     beyond.range == @largest_swing() and beyond.curve_end == curve.end()
@@ -172,9 +181,20 @@ pub fn Count.damage(self, curve: Curve) -> F64 fails BeyondCurve {
 
 fn Curve.damage_of(self, cycles: [Cycle]) -> F64 fails BeyondCurve {
   claim if cycles.all(cycle => size_of(cycle) <= @end()) { succeeds }
+  claim if succeeds { identical(result, damage_below(@end() + 1, cycles, self)) }
 
   var ranges = cycles.map(cycle => cycle.range()), damage = 0.0
   numbers.sort_u64s(edit ranges)
-  for alike in ranges.chunks_by(range => range) { damage += F64(alike.size) / @life(alike[0]) }
+  runs = ranges.chunks_by(range => range)
+  proof runs_gather_sizes(ranges, cycles)
+  for at, alike in runs {
+    invariant after_runs(runs, at) <= @end() + 1
+    invariant identical(damage, damage_below(after_runs(runs, at), cycles, self))
+
+    proof skipping_sizes(after_runs(runs, at), alike[0], cycles, self)
+    damage += F64(alike.size) / @life(alike[0])
+  }
+
+  proof skipping_sizes(after_runs(runs, runs.size), @end() + 1, cycles, self)
   damage
 }
