@@ -64,7 +64,7 @@ Proved for every history:
 - It misses no cycle: no swing between leftovers has one at least as large on each side.
 - The history's highest and lowest levels are among the leftovers.
 - Wherever a history is cut, `join` returns just what `count` does, with the same positions and in the same order. A `Counter` gives the same cycles and leftovers too.
-- `shorten` either keeps or drops each cycle, and never drops one while it keeps a smaller one. Its history is the kept cycles' points and all the leftovers, in order.
+- `shorten` either keeps or drops each cycle, and never drops one while it keeps a smaller one, or an earlier one of the same size. Its history is the kept cycles' points and all the leftovers, in order.
 - Nor does it drop a cycle while it keeps a less damaging one, across any knee, level stretch or fatigue limit. This leaves out two cycles inside the same sloping line, or on its extension, and curves with a life of 2^63 or more.
 - Its `loss` is the dropped cycles' share of the damage, as floats add it up, and is at most `max_loss`. It stops only where the next cycle would lose more than that, or is as large as the largest swing.
 - It drops nothing as large as the largest swing, and the highest and lowest levels stay.
@@ -72,12 +72,11 @@ Proved for every history:
 - A curve is refused just when it lacks two different points, has a range or life of 0, gives one range two lives, or has life rising with range. The refusal names a fault that's really there.
 - `damage` counts each cycle once and each half cycle as a half, over the life at its range.
 - `damage` and `shorten` fail just when a swing is beyond the curve.
-- Each row of the table has just the cycles and half cycles in its bin, no bin has two rows, and the rows add up to all of them.
+- Each row of the table has just the cycles and half cycles in its bin, and the rows add up to all of them. They're in order, none is empty, and no bin has two.
 
 Only tested:
 - Which turning points pair up. The tests compare that with a slow model, on every short history of a few levels and on generated ones, and with the method and the example in ASTM E1049.
 - In floats: means, lives between a curve's points, the damage, and that a larger swing does at least as much damage as a smaller one on the same sloping line. These are compared with exact sums, and are right only to within rounding.
 - That counting a shortened history again finds just the kept cycles.
-- The order of the table's rows.
 
 test/large.stet runs long histories of awkward shapes through every call.

@@ -25,6 +25,11 @@ pub fn Count.shorten(self, curve: Curve, max_loss: Share = 0.01) -> Shortened fa
       and result.history == result.kept.turning_points().map(point => point.value)
   }
 
+  claim if succeeds {
+    result.dropped.sorted((a, b) => size_of(a) < size_of(b))
+      and result.kept.cycles.sorted((a, b) => a.start.at < b.start.at)
+  }
+
   // No cycle is dropped while a smaller one is kept.
   claim if succeeds {
     every dropped in result.dropped {
@@ -38,6 +43,15 @@ pub fn Count.shorten(self, curve: Curve, max_loss: Share = 0.01) -> Shortened fa
       every kept in result.kept.cycles {
         curve.life(dropped.range()) >= curve.life(kept.range())
           or curve.is_one_slope(size_of(dropped), size_of(kept))
+      }
+    }
+  }
+
+  // Of cycles that are alike, the earliest go first.
+  claim if succeeds and @cycles.sorted((a, b) => a.start.at < b.start.at) {
+    every dropped in result.dropped {
+      every kept in result.kept.cycles {
+        if size_of(dropped) == size_of(kept) { dropped.start.at <= kept.start.at }
       }
     }
   }
@@ -70,6 +84,12 @@ pub fn Count.shorten(self, curve: Curve, max_loss: Share = 0.01) -> Shortened fa
   // A cycle is always larger than those nested in it, so they go before it does.
   var dropped = @cycles.sorted_by(cycle => cycle.range())
   spec by_size = dropped
+
+  // The sort is stable, so cycles of one size stay in the order of their starts.
+  prove if @cycles.sorted((a, b) => a.start.at < b.start.at) {
+    by_size.sorted((a, b) => size_of(a) == size_of(b) and a.start.at < b.start.at)
+  }
+
   total = @damage(curve)
   (size, loss) = affordable(dropped, curve, @largest_swing(), total, max_loss)
   kept = in_order(dropped.split_off(size), @leftovers)

@@ -25,12 +25,14 @@ pub fn Count.tabulate(self, range_width: BinWidth = 1, mean_width: BinWidth = 1)
   claim result.sum(row => row.cycles) == @cycles.size
   claim result.sum(row => row.half_cycles) == @half_cycles().size
   claim result.all_distinct(row => row.bin)
+  claim every row in result { row.cycles + row.half_cycles > 0 }
+  claim result.sorted((a, b) => (a.bin.range, a.bin.mean) < (b.bin.range, b.bin.mean))
 
   var rows = Map<Bin, Row>()
   for at, cycle in @cycles {
     invariant rows.values().sum(row => row.cycles) == at
       and rows.values().sum(row => row.half_cycles) == 0
-    invariant every bin, row in rows { row.bin == bin and row.half_cycles == 0 }
+    invariant every bin, row in rows { row.bin == bin and row.cycles > 0 and row.half_cycles == 0 }
     invariant every bin: Bin {
       (rows.get(bin)?.cycles else 0)
         == @cycles[..at].count(done => falls_in(done, bin, range_width, mean_width))
@@ -44,7 +46,7 @@ pub fn Count.tabulate(self, range_width: BinWidth = 1, mean_width: BinWidth = 1)
   for at, half in halves {
     invariant rows.values().sum(row => row.cycles) == @cycles.size
       and rows.values().sum(row => row.half_cycles) == at
-    invariant every bin, row in rows { row.bin == bin }
+    invariant every bin, row in rows { row.bin == bin and row.cycles + row.half_cycles > 0 }
     invariant every bin: Bin {
       (rows.get(bin)?.cycles else 0)
           == @cycles.count(done => falls_in(done, bin, range_width, mean_width))
