@@ -61,6 +61,8 @@ A sample can be any Int, and a history can have 2^56 of them. Ten million sample
 Proved for every history:
 - `turning_points` returns each turning point once, in order, and nothing else.
 - `count` puts each turning point in exactly one closed cycle or in the leftovers, and uses no other sample.
+- Each cycle is really closed. The history comes to its start from the level of its turn or beyond, goes to its turn, and comes back to the level of its start without passing either on the way.
+- Two cycles are apart, or one starts and ends on the other's way out or way back. No leftover is inside a cycle.
 - It misses no cycle: no swing between leftovers has one at least as large on each side.
 - The history's highest and lowest levels are among the leftovers.
 - Wherever a history is cut, `join` returns just what `count` does, with the same positions and in the same order. A `Counter` gives the same cycles and leftovers too.
@@ -75,7 +77,7 @@ Proved for every history:
 - Each row of the table has just the cycles and half cycles in its bin, and the rows add up to all of them. They're in order, none is empty, and no bin has two.
 
 Only tested:
-- Which turning points pair up. The tests compare that with a slow model, on every short history of a few levels and on generated ones, and with the method and the example in ASTM E1049.
+- Which swing makes the cycle where equal ones overlap, and that the totals are ASTM E1049's. The tests compare whole counts with a slow model, on every short history of a few levels and on generated ones, and with the standard's method and example.
 - In floats: means, lives between a curve's points, the damage, and that a larger swing does at least as much damage as a smaller one on the same sloping line. These are compared with exact sums, and are right only to within rounding.
 - That counting a shortened history again finds just the kept cycles.
 

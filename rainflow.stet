@@ -11,4 +11,4 @@ must only panic explicitly
 import sorted/numbers
 
 part parts/points, parts/counting, parts/pieces, parts/tabulating, parts/wear, parts/shortening
-part parts/terms, proofs/points, proofs/counting, proofs/pieces, proofs/wear
+part parts/terms, proofs/points, proofs/counting, proofs/loops, proofs/pieces, proofs/wear

@@ -35,7 +35,18 @@ pub fn count(history: [Int]) -> Count {
   // The highest and lowest samples are never paired off.
   claim every value in history { spans(result.leftovers, value) }
 
+  // Each cycle is really there in the history, and they fit together without crossing.
+  claim every cycle in result.cycles {
+    is_closed_in(cycle, history) and rides_on_a_swing(cycle, history)
+  }
+
+  claim are_nested_or_apart(result.cycles, history)
+  claim every cycle in result.cycles {
+    every point in result.leftovers { is_outside(point, cycle, history) }
+  }
+
   proof leftovers_are_sound(history)
+  proof pairing_makes_loops(history, history.size)
   var leftovers = List<Point>(), cycles = List<Cycle>()
   pair_samples(edit leftovers, edit cycles, history, 0, :close)
   in_order(cycles, leftovers)

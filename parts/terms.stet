@@ -60,6 +60,62 @@ pub spec fn spans(points: [Point], value: Int) -> Bool {
 
 pub spec fn size_of(cycle: Cycle) -> Int { gap(cycle.start, cycle.turn) }
 
+// From one position up to another, the history keeps between two levels.
+pub spec fn stays_between(history: [Int], from: Int, to: Int, a: Int, b: Int) -> Bool {
+  0 <= from <= to <= history.size and every at in from..to { min(a, b) <= history[at] <= max(a, b) }
+}
+
+// This value is back at the level of the cycle's start, or beyond it.
+pub spec fn is_back(cycle: Cycle, value: Int) -> Bool {
+  cycle.turn.value < cycle.start.value <= value or cycle.turn.value > cycle.start.value >= value
+}
+
+// The first position after the cycle's turn where the history is back, or its size if it never is.
+pub spec fn end_of(cycle: Cycle, history: [Int]) -> Int {
+  if cycle.turn.at >= history.size { return history.size }
+  steps =
+    history[cycle.turn.at..].find_where(value => is_back(cycle, value)) else return history.size
+  cycle.turn.at + steps
+}
+
+// The history goes from the cycle's start to its turn and comes back, and meanwhile passes neither.
+pub spec fn is_closed_in(cycle: Cycle, history: [Int]) -> Bool {
+  end = end_of(cycle, history)
+  cycle.start.at < cycle.turn.at < end < history.size
+    and stays_between(history, cycle.start.at, end, cycle.start.value, cycle.turn.value)
+}
+
+// The history came to the cycle's start in one swing, from the level of its turn or beyond.
+pub spec fn rides_on_a_swing(cycle: Cycle, history: [Int]) -> Bool {
+  (start, turn) = (cycle.start.value, cycle.turn.value)
+  any from in 0..min(cycle.start.at, history.size) {
+    (history[from] <= turn < start or history[from] >= turn > start)
+      and stays_between(history, from, cycle.start.at, history[from], start)
+  }
+}
+
+// The point comes before the cycle starts, or once it has ended.
+pub spec fn is_outside(point: Point, cycle: Cycle, history: [Int]) -> Bool {
+  point.at < cycle.start.at or end_of(cycle, history) <= point.at
+}
+
+// One cycle starts and ends on another's way out to its turn, or else on its way back.
+pub spec fn is_nested_in(inner: Cycle, outer: Cycle, history: [Int]) -> Bool {
+  (outer.start.at < inner.start.at and end_of(inner, history) <= outer.turn.at)
+    or (outer.turn.at < inner.start.at and end_of(inner, history) <= end_of(outer, history))
+}
+
+// A cycle that starts during another is nested in it, so no two cross.
+pub spec fn are_nested_or_apart(cycles: [Cycle], history: [Int]) -> Bool {
+  every outer in cycles {
+    every inner in cycles {
+      inner == outer
+        or is_outside(inner.start, outer, history)
+        or is_nested_in(inner, outer, history)
+    }
+  }
+}
+
 // The bin begins at multiples of the widths, and covers the swing's range and its exact mean.
 pub spec fn falls_in(swing: Cycle, bin: Bin, range_width: BinWidth, mean_width: BinWidth) -> Bool {
   bin.range % range_width == 0
