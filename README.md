@@ -69,7 +69,8 @@ Proved for every history:
 - `shorten` either keeps or drops each cycle, and never drops one while it keeps a smaller one, or an earlier one of the same size. Its history is the kept cycles' points and all the leftovers, in order.
 - Nor does it drop a cycle while it keeps a less damaging one, across any knee, level stretch or fatigue limit. This leaves out two cycles inside the same sloping line, or on its extension, and curves with a life of 2^63 or more.
 - Its `loss` is the dropped cycles' share of the damage, as floats add it up, and is at most `max_loss`. It stops only where the next cycle would lose more than that, or is as large as the largest swing.
-- It drops nothing as large as the largest swing, and the highest and lowest levels stay.
+- Counting a shortened history finds just the kept cycles and the leftovers, made of the same points and in the same order. That's for the count of a whole history, with its cycles in any order, and not for any other `Count` that a caller builds.
+- `shorten` drops nothing as large as the largest swing, and the highest and lowest levels stay.
 - A `Curve` holds just the points that it was given, ends at their largest range, and gives each point's own life there.
 - A curve is refused just when it lacks two different points, has a range or life of 0, gives one range two lives, or has life rising with range. The refusal names a fault that's really there.
 - `damage` counts each cycle once and each half cycle as a half, over the life at its range.
@@ -79,6 +80,5 @@ Proved for every history:
 Only tested:
 - Which swing makes the cycle where equal ones overlap, and that the totals are ASTM E1049's. The tests compare whole counts with a slow model, on every short history of a few levels and on generated ones, and with the standard's method and example.
 - In floats: means, lives between a curve's points, the damage, and that a larger swing does at least as much damage as a smaller one on the same sloping line. These are compared with exact sums, and are right only to within rounding.
-- That counting a shortened history again finds just the kept cycles.
 
 test/large.stet runs long histories of awkward shapes through every call.

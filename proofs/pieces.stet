@@ -248,6 +248,15 @@ proof fn joining_a_piece(history: [Int], samples: [Int]) {
   replaying_open_points(paired(history).open, numbered(samples, history.size))
 }
 
+proof fn starts_differ(cycles: [Cycle], history: [Int]) {
+  require history.size <= 1 << 56, is_count_of(cycles, paired(history).open, history)
+  claim every i in 1..cycles.size { cycles[i - 1].start.at < cycles[i].start.at } by {
+    pairing_keeps_uses(history, cycles[i].start.at)
+    turn_is_found(history, cycles[i].start.at)
+    prove cycles.count(cycle => cycle.start.at == cycles[i].start.at) <= 1
+  }
+}
+
 // No two cycles start at the same sample, so they have only one order.
 proof fn only_one_count(first: [Cycle], second: [Cycle], history: [Int]) {
   require history.size <= 1 << 56
@@ -256,14 +265,7 @@ proof fn only_one_count(first: [Cycle], second: [Cycle], history: [Int]) {
     first == second
   }
 
-  if is_count_of(first, paired(history).open, history)
-      and is_count_of(second, paired(history).open, history) {
-    prove every i in 1..second.size { second[i - 1].start.at < second[i].start.at } by {
-      pairing_keeps_uses(history, second[i].start.at)
-      turn_is_found(history, second[i].start.at)
-      prove second.count(cycle => cycle.start.at == second[i].start.at) <= 1
-    }
-  }
+  if is_count_of(second, paired(history).open, history) { starts_differ(second, history) }
 }
 
 // The two laws below make the real calls. Nothing calls them, and they're here to be proved.

@@ -2,7 +2,7 @@
 // took. An argument sets the number of samples.
 
 import parallel
-import rainflow { Counter, Curve, CurvePoint }
+import rainflow { Counter, Curve, CurvePoint, Cycle }
 import random
 
 type Shape =
@@ -38,6 +38,10 @@ fn history_of(shape: Shape, size: Size) -> List<Int> {
   }
 
   history
+}
+
+fn levels(swings: [Cycle]) -> List<(Int, Int)> {
+  swings.map(swing => (swing.start.value, swing.turn.value))
 }
 
 // Returns the milliseconds since the last lap.
@@ -77,7 +81,10 @@ fn try_shape(shape: Shape, size: Size) {
   check(closed == counted.cycles.size and counter.leftovers == counted.leftovers, "the counter")
   check(counted.turning_points() == rainflow.turning_points(history), "the turning points")
   check(rows.sum(row => row.cycles) == closed, "the table")
-  kept_damage = rainflow.count(short.history).damage(curve)
+  recount = rainflow.count(short.history)
+  check(levels(recount.cycles) == levels(short.kept.cycles), "the recounted cycles")
+  check(levels(recount.half_cycles()) == levels(counted.half_cycles()), "the recounted leftovers")
+  kept_damage = recount.damage(curve)
   check(short.loss <= 0.01 and (kept_damage / damage).is_near(1.0 - short.loss, 1e-9), "the loss")
   check(
     short.history.max() == history.max() and short.history.min() == history.min(),

@@ -1,0 +1,117 @@
+// Why a count of a shortened history finds just what was kept.
+//
+// proofs/dropping.stet shows that the kept points pair up as they did. The shortened history is
+// those points at new positions, and pairing only looks at their values.
+
+part of rainflow
+
+// A point of the shortened history, at the position that it came from.
+spec fn put_back(point: Point, kept: [Point]) -> Point {
+  Point { at: kept.get(point.at)?.at else 0, value: point.value }
+}
+
+spec fn points_put_back(points: [Point], kept: [Point]) -> [Point] {
+  points.map(point => put_back(point, kept))
+}
+
+spec fn cycles_put_back(cycles: [Cycle], kept: [Point]) -> [Cycle] {
+  cycles.map(cycle => Cycle {
+    start: put_back(cycle.start, kept),
+    turn: put_back(cycle.turn, kept),
+  })
+}
+
+spec fn is_put_back(there: Pairing, here: Pairing, kept: [Point]) -> Bool {
+  there.open == points_put_back(here.open, kept)
+    and there.closed == cycles_put_back(here.closed, kept)
+}
+
+proof fn closing_put_back(open: [Point], value: Int, kept: [Point]) {
+  claim is_put_back(
+    closing(points_put_back(open, kept), value, :close),
+    closing(open, value, :close),
+    kept,
+  )
+  decreases open.size
+
+  if closes_last_pair(open, value, :close) { closing_put_back(open[..open.size - 2], value, kept) }
+}
+
+proof fn one_point_put_back(open: [Point], point: Point, kept: [Point]) {
+  claim is_put_back(
+    after_point(points_put_back(open, kept), put_back(point, kept), :close),
+    after_point(open, point, :close),
+    kept,
+  )
+
+  prove without_passed(points_put_back(open, kept), point.value)
+    == points_put_back(without_passed(open, point.value), kept)
+
+  closing_put_back(without_passed(open, point.value), point.value, kept)
+}
+
+proof fn pairing_put_back(points: [Point], kept: [Point]) {
+  claim is_put_back(pairing_of(points_put_back(points, kept)), pairing_of(points), kept)
+
+  if points.last() is some(point) {
+    front = points[..points.size - 1]
+    pairing_put_back(front, kept)
+    one_point_put_back(pairing_of(front).open, point, kept)
+    prove points_put_back(points, kept) == points_put_back(front, kept) + [put_back(point, kept)]
+  }
+}
+
+// A count of some points' values pairs them as they'd be paired at their own positions.
+proof fn counting_values(points: [Point], cycles: [Cycle], leftovers: [Point], sorted: [Cycle]) {
+  spec values = points.map(point => point.value)
+
+  require points.size <= 1 << 56, is_in_order(points), is_count_of(cycles, leftovers, values)
+  require is_permutation(pairing_of(points).closed, sorted)
+  require sorted.sorted((a, b) => a.start.at < b.start.at)
+
+  claim points_put_back(leftovers, points) == pairing_of(points).open
+  claim cycles_put_back(cycles, points) == sorted
+
+  prove points_put_back(numbered(values, 0), points) == points
+  pairing_put_back(numbered(values, 0), points)
+  pairing_uses_samples(values, :close)
+  starts_differ(cycles, values)
+  back = cycles_put_back(cycles, points)
+  prove is_permutation(back, cycles_put_back(paired(values).closed, points))
+  prove every cycle in cycles { cycle.start.at < points.size }
+  prove every i in 1..back.size { back[i - 1].start.at < back[i].start.at }
+  permutation_sorted(sorted, back, (a, b) => a.start.at < b.start.at)
+}
+
+// This law makes the real calls. Nothing calls it, and it's here to be proved. `counted` may have
+// its cycles in any order, as it would if they came from a Counter.
+fn recounting_finds_what_was_kept(
+  history: [Int],
+  counted: Count,
+  curve: Curve,
+  max_loss: Share,
+) -> Bool fails BeyondCurve {
+  proved require count(history) returns _
+  proved require counted.leftovers == count(history).leftovers
+  proved require is_permutation(counted.cycles, count(history).cycles)
+  claim if succeeds { result }
+
+  short = counted.shorten(curve, max_loss)
+  recount = count(short.history)
+  points = short.kept.turning_points()
+  proof turns_follow(history)
+  proof pairing_of_turns(history)
+  proof dropping_cycles(turns(history), short.dropped, short.kept.cycles, points)
+  proof counting_values(points, recount.cycles, recount.leftovers, short.kept.cycles)
+
+  // A position in the shortened history is an index of the kept points.
+  leftovers = recount.leftovers.map(point => points[point.at])
+  cycles = recount.cycles.map(cycle => Cycle {
+    start: points[cycle.start.at],
+    turn: points[cycle.turn.at],
+  })
+
+  prove leftovers == points_put_back(recount.leftovers, points)
+  prove cycles == cycles_put_back(recount.cycles, points)
+  Count { cycles, leftovers } == short.kept
+}
