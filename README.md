@@ -64,7 +64,7 @@ Proved for every history:
 - Each cycle is really closed. The history comes to its start from the level of its turn or beyond, goes to its turn, and comes back to the level of its start without passing either on the way.
 - Two cycles are apart, or one starts and ends on the other's way out or way back. No leftover is inside a cycle.
 - It misses no cycle: no swing between leftovers has one at least as large on each side.
-- The history's highest and lowest levels are among the leftovers.
+- The history's highest and lowest levels are neighbors among the leftovers, and `largest_swing()` is the distance between them.
 - Wherever a history is cut, `join` returns just what `count` does, with the same positions and in the same order. A `Counter` gives the same cycles and leftovers too.
 - `shorten` either keeps or drops each cycle, and never drops one while it keeps a smaller one, or an earlier one of the same size. Its history is the kept cycles' points and all the leftovers, in order.
 - Nor does it drop a cycle while it keeps a less damaging one, across any knee, level stretch or fatigue limit. This leaves out two cycles inside the same sloping line, or on its extension, and curves with a life of 2^63 or more.

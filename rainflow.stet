@@ -12,4 +12,4 @@ import sorted/numbers
 
 part parts/points, parts/counting, parts/pieces, parts/tabulating, parts/wear, parts/shortening
 part parts/terms, proofs/points, proofs/counting, proofs/loops, proofs/pieces, proofs/wear
-part proofs/dropping, proofs/recounting
+part proofs/dropping, proofs/recounting, proofs/largest

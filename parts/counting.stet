@@ -35,6 +35,17 @@ pub fn count(history: [Int]) -> Count {
   // The highest and lowest samples are never paired off.
   claim every value in history { spans(result.leftovers, value) }
 
+  // They're neighbors there, so one half cycle goes all the way between them.
+  claim result.leftovers.size < 2 or any i in 1..result.leftovers.size {
+    stays_between(
+      history,
+      0,
+      history.size,
+      result.leftovers[i - 1].value,
+      result.leftovers[i].value,
+    )
+  }
+
   // Each cycle is really there in the history, and they fit together without crossing.
   claim every cycle in result.cycles {
     is_closed_in(cycle, history) and rides_on_a_swing(cycle, history)
@@ -46,6 +57,7 @@ pub fn count(history: [Int]) -> Count {
   }
 
   proof leftovers_are_sound(history)
+  proof one_swing_covers_the_history(history)
   proof pairing_makes_loops(history, history.size)
   var leftovers = List<Point>(), cycles = List<Cycle>()
   pair_samples(edit leftovers, edit cycles, history, 0, :close)

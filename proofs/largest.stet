@@ -1,0 +1,61 @@
+// Why the largest swing is the one between a history's highest and lowest samples.
+//
+// The swings between leftovers grow and then shrink, since a small one between two larger ones
+// would have closed. So the last one that grew covers all the others.
+
+part of rainflow
+
+// The index of the point that ends that swing.
+spec fn widest(points: [Point]) -> Int {
+  claim 1 <= result < max(points.size, 2)
+
+  last = points.size - 1
+  if last < 2 { return 1 }
+  if gap(points[last - 1], points[last]) > gap(points[last - 2], points[last - 1]) { return last }
+  widest(points[..last])
+}
+
+proof fn widest_covers_all(points: [Point]) {
+  require points.size >= 2, zigzags(points), has_nothing_to_close(points)
+
+  spec a = points[widest(points) - 1].value
+  spec b = points[widest(points)].value
+  claim every point in points { min(a, b) <= point.value <= max(a, b) }
+
+  if points.size > 2 {
+    front = points[..points.size - 1]
+    widest_covers_all(front)
+    prove if widest(points) == front.size { widest(front) == front.size - 1 }
+  }
+}
+
+proof fn one_swing_covers_the_history(history: [Int]) {
+  require history.size <= 1 << 56
+
+  spec open = paired(history).open
+  claim open.size < 2
+    or stays_between(
+      history,
+      0,
+      history.size,
+      open[widest(open) - 1].value,
+      open[widest(open)].value,
+    )
+
+  leftovers_are_sound(history)
+  points_leave_nothing_to_close(numbered(history, 0))
+  if open.size >= 2 { widest_covers_all(open) }
+}
+
+// This law makes the real calls. Nothing calls it, and it's here to be proved.
+fn largest_swing_is_from_lowest_to_highest(history: [Int]) -> Bool {
+  claim result
+
+  (lowest, highest) = (history.min() else 0, history.max() else 0)
+  counted = count(history)
+  prove every cycle in counted.cycles { size_of(cycle) <= highest - lowest }
+  prove every point in counted.leftovers { lowest <= point.value <= highest }
+  prove every half in counted.half_cycles() { size_of(half) <= highest - lowest }
+  prove lowest == highest or any half in counted.half_cycles() { size_of(half) == highest - lowest }
+  counted.largest_swing() == i128(highest) - lowest
+}
