@@ -36,6 +36,18 @@ test "a swing can span every Int" {
   expect cycle.range() == u64.max_value() and cycle.mean() == -0.5
 }
 
+type ExactSample = Int where -(1 << 52) <= it <= 1 << 52
+
+test "a mean is exact for samples up to 2^52 in size" (a: ExactSample, b: ExactSample) {
+  cycle = Cycle { start: Point { at: 0, value: a }, turn: Point { at: 1, value: b } }
+  expect 2.0 * cycle.mean() == F64(Int(a) + b)
+}
+
+test "a mean keeps its half at the top of that range" {
+  top = 1 << 52
+  expect count([top, top - 1]).half_cycles()[0].mean() == F64(top) - 0.5
+}
+
 test "a history with many ties is counted as the model counts it" (levels: List<Level>) {
   history = model.history_of(levels)
   expect count(history) == model.count(history)

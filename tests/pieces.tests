@@ -35,6 +35,8 @@ test "the leftovers' values are enough to carry on from" (first: List<Level>, se
 
   rest = model.history_of(second)
   expect model.values(restarted.add(rest)) == model.values(original.add(rest))
+  expect restarted.leftovers.map(point => point.value)
+    == original.leftovers.map(point => point.value)
 }
 
 fn count_apart(pieces: [List<Int>]) -> Count { join(pieces.map(piece => count_piece(piece))) }
