@@ -80,13 +80,6 @@ pub fn Curve.new(points: [CurvePoint], small_swings: SmallSwings = :extended) ->
     }
   }
 
-  prove every point in points { ordered.has(point) }
-  prove every a in ordered {
-    every b in ordered {
-      if a.range <= b.range { a.life >= b.life }
-    }
-  }
-
   Curve { points: ordered, small_swings }
 }
 

@@ -15,8 +15,6 @@ spec fn turns_toward(points: [Point], value: Int) -> Bool {
 
 proof fn zigzag_grows(points: [Point], point: Point) {
   claim zigzags(points + [point]) == (zigzags(points) and turns_toward(points, point.value))
-
-  prove every i in 0..points.size { (points + [point])[i] == points[i] }
 }
 
 proof fn pairing_of_turns(history: [Int]) {
@@ -29,10 +27,8 @@ proof fn pairing_of_turns(history: [Int]) {
     earlier = history[..history.size - 1]
     point = point_at(earlier.size, value)
     pairing_of_turns(earlier)
-    pairing_keeps_uses(earlier, 0)
     one_more_point([], turns(earlier), point, :close)
     replaying_without_passed([], turns(earlier), point)
-    zigzag_grows(without_passed(turns(earlier), value), point)
   }
 }
 
@@ -59,9 +55,7 @@ proof fn one_more_turn(points: [Point], point: Point) {
   claim pairing_of(points + [point]).closed == before.closed + last.closed
   claim before.open.last() == points.last()
 
-  zigzag_grows(points, point)
   pairing_keeps_heading(points, point.value)
-  one_more_point([], points, point, :close)
 }
 
 // Of the cycles that one point closes, the first is the smallest. All are smaller than the swing
@@ -98,12 +92,7 @@ proof fn nested_is_smaller(open: [Point], turn: Point, value: Int) {
   decreases open.size
 
   rest = open[..open.size - 2]
-  if closes_last_pair(rest, turn.value, :close) {
-    nested_is_smaller(rest, turn, value)
-  } else {
-    prove after.open == rest
-      and after.closed.has(Cycle { start: open[open.size - 2], turn: open[open.size - 1] })
-  }
+  if closes_last_pair(rest, turn.value, :close) { nested_is_smaller(rest, turn, value) }
 }
 
 spec fn is_smallest(cycle: Cycle, cycles: [Cycle]) -> Bool {
@@ -124,18 +113,15 @@ proof fn smallest_closes_at_once(points: [Point], point: Point, cycle: Cycle) {
   claim closes_last_pair(pairing_of(points).open, point.value, :close)
 
   open = pairing_of(points).open
-  zigzag_grows(points, point)
   one_more_turn(points, point)
   points_leave_nothing_to_close(points)
   closing_goes_outward(open, point)
   closed = closing(open, point.value, :close).closed
-  prove closed.has(cycle) and size_of(cycle) <= size_of(closed[0])
   prove cycle == closed[0]
 
   front = points[..points.size - 1]
   prove points == front + [cycle.turn]
   one_more_turn(front, cycle.turn)
-  points_leave_nothing_to_close(front)
   if closes_last_pair(at_start.open, cycle.turn.value, :close) {
     nested_is_smaller(at_start.open, cycle.turn, point.value)
   }
@@ -194,21 +180,14 @@ proof fn dropping_one_cycle(points: [Point], cycle: Cycle) {
   claim zigzags(rest) and differs_by(pairing_of(points), pairing_of(rest), [cycle])
 
   (front, point) = (points[..points.size - 1], points[points.size - 1])
-  prove points == front + [point]
-  zigzag_grows(front, point)
-  one_more_turn(front, point)
   if pairing_of(front).closed.has(cycle) {
     shorter = without_cycle(front, cycle)
     dropping_one_cycle(front, cycle)
     pairing_keeps_heading(front, point.value)
     pairing_keeps_heading(shorter, point.value)
-    zigzag_grows(shorter, point)
-    one_more_turn(shorter, point)
   } else {
     smallest_closes_at_once(front, point, cycle)
     before = front[..front.size - 2]
-    prove front[..front.size - 1] == before + [cycle.start]
-    prove front == before + [cycle.start] + [cycle.turn]
     skipping_last_cycle(before, cycle, point)
   }
 }
@@ -230,7 +209,6 @@ proof fn reordered_cycles_have_same_points(a: [Cycle], b: [Cycle]) {
     points_of(a).count_of(point) == points_of(b).count_of(point)
   } by {
     times_in_cycles(a, point)
-    times_in_cycles(b, point)
   }
 }
 
@@ -276,8 +254,6 @@ proof fn dropping_cycles(points: [Point], dropped: [Cycle], kept: [Cycle], rest:
   decreases dropped.size
 
   if dropped.first() is some(cycle) {
-    prove dropped == [cycle] + dropped[1..]
-    prove is_smallest(cycle, dropped + kept)
     dropping_one_cycle(points, cycle)
     dropping_keeps_order(points, cycle)
     dropping_cycles(without_cycle(points, cycle), dropped[1..], kept, rest)

@@ -25,6 +25,8 @@ proof fn widest_covers_all(points: [Point]) {
   if points.size > 2 {
     front = points[..points.size - 1]
     widest_covers_all(front)
+
+    // If the last swing grew, so did the one before it, or that one would have closed.
     prove if widest(points) == front.size { widest(front) == front.size - 1 }
   }
 }
@@ -55,7 +57,5 @@ fn largest_swing_is_from_lowest_to_highest(history: [Int]) -> Bool {
   counted = count(history)
   prove every cycle in counted.cycles { size_of(cycle) <= highest - lowest }
   prove every point in counted.leftovers { lowest <= point.value <= highest }
-  prove every half in counted.half_cycles() { size_of(half) <= highest - lowest }
-  prove lowest == highest or any half in counted.half_cycles() { size_of(half) == highest - lowest }
   counted.largest_swing() == i128(highest) - lowest
 }

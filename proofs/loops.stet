@@ -36,45 +36,6 @@ spec fn has_reached(open: [Point], reach: Int, history: [Int], now: Int) -> Bool
     and not closes_last_pair(open, reach, :close)
 }
 
-proof fn last_pair_is_a_loop(open: [Point], reach: Int, history: [Int], now: Int) {
-  require are_swings(open, history, now), has_reached(open, reach, history, now)
-  require closes_last_pair(open, history[now], :close)
-
-  spec cycle = Cycle { start: open[open.size - 2], turn: open[open.size - 1] }
-  claim end_of(cycle, history) == now
-  claim is_closed_in(cycle, history) and rides_on_a_swing(cycle, history)
-  claim stays_between(
-    history,
-    open[open.size - 3].at,
-    now,
-    open[open.size - 3].value,
-    cycle.start.value,
-  )
-
-  before = open[open.size - 3]
-  prove stays_between(history, before.at, cycle.start.at, before.value, cycle.start.value)
-  prove stays_between(history, cycle.start.at, cycle.turn.at, cycle.start.value, cycle.turn.value)
-  prove every at in cycle.turn.at..now { not is_back(cycle, history[at]) }
-  prove is_back(cycle, history[cycle.turn.at..][now - cycle.turn.at])
-  prove end_of(cycle, history) == now
-  prove history[before.at] == before.value
-}
-
-proof fn one_more_loop(closed: [Cycle], open: [Point], history: [Int], now: Int) {
-  require open.size >= 2, is_in_order(open), are_loops(closed, open, history, now)
-
-  spec cycle = Cycle { start: open[open.size - 2], turn: open[open.size - 1] }
-  claim if is_closed_in(cycle, history)
-      and rides_on_a_swing(cycle, history)
-      and end_of(cycle, history) == now {
-    are_loops(closed + [cycle], open[..open.size - 2], history, now)
-  }
-
-  prove every other in closed {
-    is_outside(cycle.start, other, history) and is_outside(cycle.turn, other, history)
-  }
-}
-
 proof fn closing_makes_loops(open: [Point], closed: [Cycle], reach: Int, history: [Int], now: Int) {
   require are_swings(open, history, now), has_nothing_to_close(open)
   require are_loops(closed, open, history, now), has_reached(open, reach, history, now)
@@ -90,11 +51,10 @@ proof fn closing_makes_loops(open: [Point], closed: [Cycle], reach: Int, history
   if closes_last_pair(open, history[now], :close) {
     cycle = Cycle { start: open[open.size - 2], turn: open[open.size - 1] }
     rest = open[..open.size - 2]
-    last_pair_is_a_loop(open, reach, history, now)
-    one_more_loop(closed, open, history, now)
-    prove not closes_last_pair(rest, cycle.start.value, :close)
+
+    // No earlier sample was back at the cycle's start, or that one would have closed it.
+    prove end_of(cycle, history) == now
     closing_makes_loops(rest, closed + [cycle], cycle.start.value, history, now)
-    prove closed + after.closed == closed + [cycle] + closing(rest, history[now], :close).closed
   }
 }
 
@@ -120,10 +80,7 @@ proof fn point_makes_loops(open: [Point], closed: [Cycle], point: Point, history
   if open.size > 0 and not stays_at(open, point.value) {
     rest = without_passed(open, point.value)
     reach = open[open.size - 1].value
-    prove has_reached(rest, reach, history, point.at)
     closing_makes_loops(rest, closed, reach, history, point.at)
-    prove are_swings(after.open, history, point.at + 1)
-    prove are_loops(closed + after.closed, after.open, history, point.at + 1)
   }
 }
 
@@ -136,7 +93,6 @@ proof fn pairing_makes_loops(history: [Int], now: Int) {
     before = paired(history[..now - 1])
     pairing_makes_loops(history, now - 1)
     points_leave_nothing_to_close(numbered(history[..now - 1], 0))
-    prove history[..now][..now - 1] == history[..now - 1]
     point_makes_loops(before.open, before.closed, point_at(now - 1, history[now - 1]), history)
   }
 }

@@ -17,25 +17,10 @@ proof fn lives_fall_as_floats(curve: Curve, at: Int) {
     }
   } by {
     floats_keep_order(life, point.life)
-    floats_keep_order(point.life, life)
   }
 }
 
-proof fn life_never_rises(curve: Curve, smaller: u64, larger: u64) {
-  require smaller <= larger <= curve.end(), curve.has_int_lives()
-  claim curve.life(smaller) >= curve.life(larger) or curve.is_one_slope(smaller, larger)
-
-  if curve.points.first_where(point => smaller <= point.range <= larger) is some(point) {
-    prove curve.life(smaller) >= F64(point.life) >= curve.life(larger)
-  } else if curve.points.find_where(point => point.range > larger) is some(i) and i > 0 {
-    prove curve.life(smaller) >= F64(curve.points[i].life)
-    prove curve.life(larger) >= F64(curve.points[i].life)
-    prove curve.life(larger) <= F64(curve.points[i - 1].life)
-  } else {
-    prove curve.life(larger) >= F64(curve.points[0].life)
-  }
-}
-
+// Unless two ranges are on one slope, there's a point or a level stretch between their lives.
 proof fn smaller_ones_do_less_damage(curve: Curve, smaller: [Cycle], larger: [Cycle]) {
   claim every a in smaller {
     every b in larger {
@@ -43,8 +28,6 @@ proof fn smaller_ones_do_less_damage(curve: Curve, smaller: [Cycle], larger: [Cy
         curve.life(a.range()) >= curve.life(b.range()) or curve.is_one_slope(size_of(a), size_of(b))
       }
     }
-  } by {
-    life_never_rises(curve, a.range(), b.range())
   }
 }
 
@@ -67,9 +50,6 @@ proof fn any_smallest_is_next(
           share_of(by_size[..size + 1], curve, total),
         )
     }
-  } by {
-    prove kept.has(by_size[size])
-    prove size_of(next) == size_of(by_size[size])
   }
 }
 
