@@ -65,6 +65,9 @@ pub fn count(history: [Int]) -> Count {
 }
 
 fn in_order(take cycles: List<Cycle>, take leftovers: List<Point>) -> Count {
+  claim is_permutation(result.cycles, cycles) and result.leftovers == leftovers
+  claim result.cycles.sorted((a, b) => a.start.at < b.start.at)
+
   cycles.sort_by_int(cycle => cycle.start.at)
   Count { cycles, leftovers }
 }
