@@ -34,7 +34,8 @@ SPEC.md leaves these open. Each says what the package does until the owner decid
   bin that begins at -1.
 - A curve needs two different points, and no range or life of 0. Its points may be repeated or in any
   order, but one range can't have two lives.
-- Of cycles with the same range, shortening drops the earliest first.
+- Of cycles with the same range, shortening drops the earliest first. If a caller has reordered a
+  count's cycles, that's the first in its list.
 - Shortening never drops a leftover, so a history that only builds up or dies away keeps all its
   turning points.
 - A bin width below 1, a `max_loss` outside 0 to 1, or more than 2^56 samples is the caller's

@@ -58,27 +58,38 @@ counted = rainflow.join(pieces.map(samples => rainflow.count_piece(samples)))
 A sample can be any Int, and a history can have 2^56 of them. Ten million samples of noise take about 0.2 s to count and under a second to shorten. A `Count` takes 16 bytes for each turning point.
 
 ## What's proved, and what's tested
-Proved for every history:
+The proofs cover every history and curve, for calls that return.
+
+**Proved of counting**
 - `turning_points` returns each turning point once, in order, and nothing else.
 - `count` puts each turning point in exactly one closed cycle or in the leftovers, and uses no other sample.
-- Each cycle is really closed. The history comes to its start from the level of its turn or beyond, goes to its turn, and comes back to the level of its start without passing either on the way.
+- Each cycle is really closed. The history comes to its start from the level of its turn or beyond. It then goes to the turn and comes back to the level of the start, and stays between the two until it's back.
 - Two cycles are apart, or one starts and ends on the other's way out or way back. No leftover is inside a cycle.
 - It misses no cycle: no swing between leftovers has one at least as large on each side.
-- The history's highest and lowest levels are neighbors among the leftovers, and `largest_swing()` is the distance between them.
+- The history's highest and lowest levels are among the leftovers, and `largest_swing()` is the distance between them.
 - Wherever a history is cut, `join` returns just what `count` does, with the same positions and in the same order. A `Counter` gives the same cycles and leftovers too.
-- `shorten` either keeps or drops each cycle, and never drops one while it keeps a smaller one, or an earlier one of the same size. Its history is the kept cycles' points and all the leftovers, in order.
-- Nor does it drop a cycle while it keeps a less damaging one, across any knee, level stretch or fatigue limit. This leaves out two cycles inside the same sloping line, or on its extension, and curves with a life of 2^63 or more.
-- Its `loss` is the dropped cycles' share of the damage, as floats add it up, and is at most `max_loss`. It stops only where the next cycle would lose more than that, or is as large as the largest swing.
-- Counting a shortened history finds just the kept cycles and the leftovers, made of the same points and in the same order. That's for the count of a whole history, with its cycles in any order, and not for any other `Count` that a caller builds.
-- `shorten` drops nothing as large as the largest swing, and the highest and lowest levels stay.
-- A `Curve` holds just the points that it was given, ends at their largest range, and gives each point's own life there.
-- A curve is refused just when it lacks two different points, has a range or life of 0, gives one range two lives, or has life rising with range. The refusal names a fault that's really there.
-- `damage` counts each cycle once and each half cycle as a half, over the life at its range.
-- `damage` and `shorten` fail just when a swing is beyond the curve.
 - Each row of the table has just the cycles and half cycles in its bin, and the rows add up to all of them. They're in order, none is empty, and no bin has two.
 
-Only tested:
+**Proved of curves and damage**
+- A `Curve` holds just the points that it was given, ends at their largest range, and gives each point's own life there. Below a fatigue limit, life is infinite.
+- A curve is refused just when it lacks two different points, has a range or life of 0, gives one range two lives, or has life rising with range. The refusal names a fault that's really there.
+- `damage` counts each cycle once and each half cycle as a half, over the life that the curve gives for its range.
+- `damage` and `shorten` fail just when a swing is beyond the curve.
+
+**Proved of shortening**
+- `shorten` either keeps or drops each cycle. Its history is the kept cycles' points and all the leftovers, in order.
+- Counting that history finds just the kept cycles and the leftovers, made of the same points and in the same order. This covers the count of a whole history, with its cycles in any order, but no other `Count` that a caller builds.
+- It never drops a cycle while it keeps a smaller one. If the cycles are in `count`'s order, it never drops one while it keeps an earlier one of the same size.
+- It never drops a cycle while it keeps a less damaging one, across any knee, level stretch or fatigue limit. This leaves out two cycles that are both inside one sloping line or both on the extension to small swings, and any curve with a life of 2^63 or more.
+- Its `loss` is the dropped cycles' share of the damage, as floats add it up, and is at most `max_loss`. It stops only where the next cycle would lose more than that, or is as large as the largest swing.
+- It drops nothing as large as the largest swing, and the highest and lowest levels stay.
+
+**Only tested**
 - Which swing makes the cycle where equal ones overlap, and that the totals are ASTM E1049's. The tests compare whole counts with a slow model, on every short history of a few levels and on generated ones, and with the standard's method and example.
-- In floats: means, lives between a curve's points, the damage, and that a larger swing does at least as much damage as a smaller one on the same sloping line. These are compared with exact sums, and are right only to within rounding.
+- That life follows a straight line between two points and on the extension, and the order of damage in the cases left out above. The tests use curves with knees, level stretches and fatigue limits, and allow for rounding.
+- That rounding in the damage and the `loss` is small, and the values of `mean()` and `total()`.
+- That a new `Counter` can carry on from an old one's leftovers.
+
+**Checked at run time:** a bin width below 1, a `max_loss` outside 0 to 1, or more than 2^56 samples panics.
 
 test/large.stet runs long histories of awkward shapes through every call.

@@ -2,7 +2,7 @@
 // the wear that they do, and finds a shorter history that does nearly as much. Start from `count`.
 //
 // The code is in parts/. Its claims are worded in the terms of parts/terms.stet, and proofs/ has
-// the lemmas behind them.
+// the lemmas behind them, and the laws that compare several calls.
 
 pub module
 

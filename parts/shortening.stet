@@ -37,7 +37,7 @@ pub fn Count.shorten(self, curve: Curve, max_loss: Share = 0.01) -> Shortened fa
     }
   }
 
-  // Nor while a less damaging one is kept, which a part would last longer under.
+  // Nor while a less damaging one is kept. That's one with a longer life.
   claim if succeeds and curve.has_int_lives() {
     every dropped in result.dropped {
       every kept in result.kept.cycles {

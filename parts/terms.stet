@@ -1,5 +1,5 @@
-// The terms that the package's claims are written in. None of this is compiled, and it calls none
-// of the code that it judges.
+// The terms that the package's claims are written in. None of this is compiled. The terms for
+// damage take a curve's end and its lives as given, and the rest call none of the package's code.
 
 part of rainflow
 
