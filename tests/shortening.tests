@@ -1,4 +1,3 @@
-import arrays
 import rainflow { BeyondCurve, Count, Curve, CurvePoint, SmallSwings, count }
 import random
 import ./model { Chart, Level, Line, Sketch, Slope, cubic_curve }
@@ -138,8 +137,12 @@ test "the least damaging cycles go first when they're right on a curve's points"
 test "a history with cycles of every size is shortened on every shape of curve" {
   var rng = random.new(3)
   history = List.filled_by(80, _ => rng.below(15))
-  slopes = [each(Slope.all), each(Slope.all), each(Slope.all)]
-  lines = arrays.map(slopes, slope => Line { width: 1, slope })
+  lines = [
+    Line { width: 1, slope: each(Slope.all) },
+    Line { width: 1, slope: each(Slope.all) },
+    Line { width: 1, slope: each(Slope.all) },
+  ]
+
   chart = Sketch { first_range: 2, lines, small_swings: each(SmallSwings.all) }.chart(2)
   for max_loss in [0.0, 0.001, 0.01, 0.1, 0.5, 1.0] { check_loss(history, chart, max_loss) }
 }
