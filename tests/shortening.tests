@@ -1,4 +1,4 @@
-import rainflow { BeyondCurve, Count, Curve, CurvePoint, SmallSwings, count }
+import rainflow { BeyondCurve, Count, Counter, Curve, CurvePoint, SmallSwings, count }
 import random
 import ./model { Chart, Level, Line, Sketch, Slope, cubic_curve }
 
@@ -157,4 +157,24 @@ test "a cycle that costs just what's allowed is dropped" {
   counted = count([0, 9, 5, 10, 0])
   expect counted.shorten(level, 0.5).history == [0, 10, 0]
   expect counted.shorten(level, 0.499_999_999).dropped.is_empty()
+}
+
+// Gathers the cycles from before and after a restart, at which positions begin again from 0.
+fn count_across_restart(before: [Int], after: [Int]) -> Count {
+  var original = Counter(), restarted = Counter()
+  cycles = original.add(before)
+  _ = restarted.add(original.leftovers.map(point => point.value))
+  Count { cycles: cycles + restarted.add(after), leftovers: restarted.leftovers }
+}
+
+test "cycles from both sides of a restart aren't made into a weaker test" {
+  counted = count_across_restart([0, 90, 10, 100], [10, 20, 0])
+  short = counted.shorten(cubic_curve(), 0.0) catch _ { return }
+  expect model.cubic_damage(model.count(short.history)) == model.cubic_damage(counted)
+}
+
+test "cycles without their leftovers aren't made into a weaker test" {
+  counted = Count { cycles: count(nested).cycles }
+  short = counted.shorten(cubic_curve(), 0.0) catch _ { return }
+  expect model.cubic_damage(model.count(short.history)) == model.cubic_damage(counted)
 }
