@@ -30,6 +30,11 @@ pub fn Count.shorten(self, curve: Curve, max_loss: Share = 0.01) -> Shortened fa
       and result.kept.cycles.sorted((a, b) => a.start.at < b.start.at)
   }
 
+  // Whoever runs the test gets just the swings that were kept, however this count was put together.
+  claim if succeeds {
+    is_recount_of(count(result.history), result.kept, result.kept.turning_points())
+  }
+
   // No cycle is dropped while a smaller one is kept.
   claim if succeeds {
     every dropped in result.dropped {

@@ -201,3 +201,25 @@ pub spec fn share_of(cycles: [Cycle], curve: Curve, total: F64) -> F64 {
   if total == 0.0 { return 0.0 }
   share_of(cycles[..cycles.size - 1], curve, total) + 1.0 / curve.life_at(size_of(last)) / total
 }
+
+// A point of the shortened history, at the position that it came from.
+pub spec fn put_back(point: Point, kept: [Point]) -> Point {
+  Point { at: kept.get(point.at)?.at else 0, value: point.value }
+}
+
+pub spec fn points_put_back(points: [Point], kept: [Point]) -> [Point] {
+  points.map(point => put_back(point, kept))
+}
+
+pub spec fn cycles_put_back(cycles: [Cycle], kept: [Point]) -> [Cycle] {
+  cycles.map(cycle => Cycle {
+    start: put_back(cycle.start, kept),
+    turn: put_back(cycle.turn, kept),
+  })
+}
+
+// A count of these points' values has the kept cycles and leftovers, made of the same points.
+pub spec fn is_recount_of(recount: Count, kept: Count, points: [Point]) -> Bool {
+  cycles_put_back(recount.cycles, points) == kept.cycles
+    and points_put_back(recount.leftovers, points) == kept.leftovers
+}

@@ -5,22 +5,6 @@
 
 part of rainflow
 
-// A point of the shortened history, at the position that it came from.
-spec fn put_back(point: Point, kept: [Point]) -> Point {
-  Point { at: kept.get(point.at)?.at else 0, value: point.value }
-}
-
-spec fn points_put_back(points: [Point], kept: [Point]) -> [Point] {
-  points.map(point => put_back(point, kept))
-}
-
-spec fn cycles_put_back(cycles: [Cycle], kept: [Point]) -> [Cycle] {
-  cycles.map(cycle => Cycle {
-    start: put_back(cycle.start, kept),
-    turn: put_back(cycle.turn, kept),
-  })
-}
-
 spec fn is_put_back(there: Pairing, here: Pairing, kept: [Point]) -> Bool {
   there.open == points_put_back(here.open, kept)
     and there.closed == cycles_put_back(here.closed, kept)
