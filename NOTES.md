@@ -23,7 +23,8 @@ SPEC.md leaves these open. Each says what the package does until the owner decid
 4. Every swing is in the table once, and in the damage once.
 5. Shortening drops the least damaging cycles first, and loses no more damage than was allowed.
 6. Shortening never removes the largest swing.
-7. A shortened history has just the cycles that were kept. Dropping some never makes new ones.
+7. A shortened history has just the cycles that were kept. Dropping some never makes new ones. A
+   count that a caller built is refused if it would break this.
 
 ## Other rules
 - A run of equal samples is one point, at the position of its first.

@@ -34,7 +34,7 @@ demo/main.stet does the same with a longer recording. Build it with `stet build 
 | `counted.half_cycles()` | The swings between the leftovers. The table and the damage count each as half a cycle. |
 | `counted.tabulate(range_width, mean_width)` | A row for each bin that has a swing in it. |
 | `counted.damage(curve)` | The share of the part's life that's used up, by Miner's rule. It fails if a swing is beyond the curve's last point. |
-| `counted.shorten(curve, max_loss)` | A shorter `history`, the cycles that were `kept` and `dropped`, and the `loss`, which is at most 0.01 of the damage by default. |
+| `counted.shorten(curve, max_loss)` | A shorter `history`, the cycles that were `kept` and `dropped`, and the `loss`, which is at most 0.01 of the damage by default. It fails as `damage` does, and with `NotOneHistory` if you built a `Count` whose points don't make its swings. |
 
 **A range is from valley to peak.** If your curve gives amplitudes, double them. Damage depends on the range alone, with no correction for the mean. Cycles close by the four-point rule, which gives the same totals for each range as ASTM E1049.
 
@@ -47,7 +47,9 @@ for samples in pieces { damage += rainflow.Count { cycles: counter.add(samples) 
 damage += rainflow.Count { leftovers: counter.leftovers }.damage(curve)
 ```
 
-To carry on after a restart, save the leftovers' values, and add them to a new counter first. Only the positions will differ.
+To carry on after a restart, save the leftovers' values, and add them to a new counter first. Only the positions will differ, so the damage and the table come out right.
+
+`shorten` and `turning_points` go by position, so their `Count` needs all its cycles and its leftovers from one counter. If you'll use them after a restart, save the values of `Count { cycles, leftovers: counter.leftovers }.turning_points()` instead, where `cycles` is all those so far. The new counter then closes those cycles again.
 
 Pieces can also be counted apart, in any order or with `parallel.map`, and then joined in their true order.
 
@@ -74,11 +76,11 @@ The proofs cover every history and curve, for calls that return.
 - A `Curve` holds just the points that it was given, ends at their largest range, and gives each point's own life there. Below a fatigue limit, life is infinite.
 - A curve is refused just when it lacks two different points, has a range or life of 0, gives one range two lives, or has life rising with range. The refusal names a fault that's really there.
 - `damage` counts each cycle once and each half cycle as a half, over the life that the curve gives for its range.
-- `damage` and `shorten` fail just when a swing is beyond the curve.
+- `damage` and `shorten` fail with `BeyondCurve` just when a swing is beyond the curve.
 
 **Proved of shortening**
 - `shorten` either keeps or drops each cycle. Its history is the kept cycles' points and all the leftovers, in order.
-- Counting that history finds just the kept cycles and the leftovers, made of the same points and in the same order. This covers the count of a whole history, with its cycles in any order, but no other `Count` that a caller builds.
+- Counting that history finds just the kept cycles and the leftovers, made of the same points and in the same order. That's checked on every call, which fails with `NotOneHistory` otherwise. The check is proved to pass for the count of a whole history, with its cycles in any order.
 - It never drops a cycle while it keeps a smaller one. If the cycles are in `count`'s order, it never drops one while it keeps an earlier one of the same size.
 - It never drops a cycle while it keeps a less damaging one, across any knee, level stretch or fatigue limit. This leaves out two cycles that are both inside one sloping line or both on the extension to small swings, and any curve with a life of 2^63 or more.
 - Its `loss` is the dropped cycles' share of the damage, as floats add it up, and is at most `max_loss`. It stops only where the next cycle would lose more than that, or is as large as the largest swing.
@@ -88,7 +90,7 @@ The proofs cover every history and curve, for calls that return.
 - Which swing makes the cycle where equal ones overlap, and that the totals are ASTM E1049's. The tests compare whole counts with a slow model, on every short history of a few levels and on generated ones, and with the standard's method and example.
 - That life follows a straight line between two points and on the extension, and the order of damage in the cases left out above. The tests use curves with knees, level stretches and fatigue limits, and allow for rounding.
 - That rounding in the damage and the `loss` is small, and the values of `mean()` and `total()`.
-- That a new `Counter` can carry on from an old one's leftovers.
+- That a new `Counter` can carry on from an old one's leftovers, and that saved turning points shorten as the whole history would.
 
 **Checked at run time:** a bin width below 1, a `max_loss` outside 0 to 1, or more than 2^56 samples panics.
 

@@ -15,10 +15,27 @@ pub data Shortened {
   loss: F64,
 }
 
+// The kept points, in the order of their positions, make other swings than the count says, so a
+// test of them would do some other damage. The count may mix two histories, or lack its leftovers.
+pub data NotOneHistory {}
+
+NotOneHistory is Shown {
+  fn text(self) -> Text {
+    "these cycles and leftovers don't fit together as one history"
+  }
+}
+
 // Drops closed cycles, smallest first, until one more would lose over `max_loss` of the damage. It
 // keeps the leftovers, and any cycle that's as large as the largest swing.
-pub fn Count.shorten(self, curve: Curve, max_loss: Share = 0.01) -> Shortened fails BeyondCurve {
-  claim fails == (@largest_swing() > curve.end())
+pub fn Count.shorten(self, curve: Curve, max_loss: Share = 0.01) -> Shortened
+    fails BeyondCurve | NotOneHistory {
+  claim (fails BeyondCurve(_)) == (@largest_swing() > curve.end())
+
+  // The count of a whole history is refused for nothing else, whatever order its cycles are in.
+  claim every whole: List<Int> {
+    if @has_swings_of(whole) { fails == (@largest_swing() > curve.end()) }
+  }
+
   claim if succeeds {
     is_permutation(result.dropped + result.kept.cycles, @cycles)
       and result.kept.leftovers == @leftovers
@@ -100,7 +117,27 @@ pub fn Count.shorten(self, curve: Curve, max_loss: Share = 0.01) -> Shortened fa
   kept = in_order(dropped.split_off(size), @leftovers)
   proof smaller_ones_do_less_damage(curve, dropped, kept.cycles)
   proof any_smallest_is_next(by_size, size, kept.cycles, curve, total)
-  Shortened { history: kept.turning_points().map(point => point.value), kept, dropped, loss }
+
+  points = kept.turning_points()
+  history = points.map(point => point.value)
+  recount = count(history)
+  proof recounting_finds_what_was_kept(self, dropped, kept, points, recount)
+  if at_own_positions(recount, points) != kept { fail NotOneHistory {} }
+  Shortened { history, kept, dropped, loss }
+}
+
+// Takes a count of the points' values, whose positions are indexes of the points, and gives each
+// point its own position back.
+fn at_own_positions(recount: Count, points: [Point]) -> Count {
+  proved require shares_out(recount.cycles, recount.leftovers, points.map(point => point.value))
+  claim is_recount_of(recount, result, points)
+
+  cycles = recount.cycles.map(cycle => Cycle {
+    start: points[cycle.start.at],
+    turn: points[cycle.turn.at],
+  })
+
+  Count { cycles, leftovers: recount.leftovers.map(point => points[point.at]) }
 }
 
 // Returns how many of the cycles can go from the front, and their share of the total damage.

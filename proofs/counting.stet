@@ -203,6 +203,13 @@ spec fn is_count_of(cycles: [Cycle], leftovers: [Point], history: [Int]) -> Bool
     and cycles.sorted((a, b) => a.start.at < b.start.at)
 }
 
+// This is the history's count, though its cycles may be in any order, as they are from a Counter.
+spec fn Count.has_swings_of(self, history: [Int]) -> Bool {
+  history.size <= 1 << 56
+    and @leftovers == paired(history).open
+    and is_permutation(@cycles, paired(history).closed)
+}
+
 proof fn count_shares_out(cycles: [Cycle], leftovers: [Point], history: [Int]) {
   require history.size <= 1 << 56
   claim if is_count_of(cycles, leftovers, history) { shares_out(cycles, leftovers, history) }

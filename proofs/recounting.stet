@@ -67,35 +67,34 @@ proof fn counting_values(points: [Point], cycles: [Cycle], leftovers: [Point], s
   permutation_sorted(sorted, back, (a, b) => a.start.at < b.start.at)
 }
 
-// This law makes the real calls. Nothing calls it, and it's here to be proved. `counted` may have
-// its cycles in any order, as it would if they came from a Counter.
-fn recounting_finds_what_was_kept(
-  history: [Int],
+// If a whole history's count loses its smallest cycles, the points that are left recount to the
+// rest.
+proof fn recounting_finds_what_was_kept(
   counted: Count,
-  curve: Curve,
-  max_loss: Share,
-) -> Bool fails BeyondCurve {
-  proved require count(history) returns _
-  proved require counted.leftovers == count(history).leftovers
-  proved require is_permutation(counted.cycles, count(history).cycles)
-  claim if succeeds { result }
+  dropped: [Cycle],
+  kept: Count,
+  points: [Point],
+  recount: Count,
+) {
+  require kept.leftovers == counted.leftovers, is_permutation(dropped + kept.cycles, counted.cycles)
+  require dropped.sorted((a, b) => size_of(a) < size_of(b))
+  require kept.cycles.sorted((a, b) => a.start.at < b.start.at)
+  require every a in dropped {
+    every b in kept.cycles { size_of(a) <= size_of(b) }
+  }
 
-  short = counted.shorten(curve, max_loss)
-  recount = count(short.history)
-  points = short.kept.turning_points()
-  proof turns_follow(history)
-  proof pairing_of_turns(history)
-  proof dropping_cycles(turns(history), short.dropped, short.kept.cycles, points)
-  proof counting_values(points, recount.cycles, recount.leftovers, short.kept.cycles)
+  require points.size <= 1 << 56, points.sorted((a, b) => a.at < b.at)
+  require is_permutation(points, kept.leftovers + points_of(kept.cycles))
+  require is_count_of(recount.cycles, recount.leftovers, points.map(point => point.value))
 
-  // A position in the shortened history is an index of the kept points.
-  leftovers = recount.leftovers.map(point => points[point.at])
-  cycles = recount.cycles.map(cycle => Cycle {
-    start: points[cycle.start.at],
-    turn: points[cycle.turn.at],
-  })
-
-  prove leftovers == points_put_back(recount.leftovers, points)
-  prove cycles == cycles_put_back(recount.cycles, points)
-  Count { cycles, leftovers } == short.kept
+  claim every history: List<Int> {
+    if counted.has_swings_of(history) { is_recount_of(recount, kept, points) }
+  } by {
+    if counted.has_swings_of(history) {
+      turns_follow(history)
+      pairing_of_turns(history)
+      dropping_cycles(turns(history), dropped, kept.cycles, points)
+      counting_values(points, recount.cycles, recount.leftovers, kept.cycles)
+    }
+  }
 }

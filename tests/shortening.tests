@@ -1,4 +1,6 @@
-import rainflow { BeyondCurve, Count, Counter, Curve, CurvePoint, SmallSwings, count }
+import rainflow {
+  BeyondCurve, Count, Counter, Curve, CurvePoint, NotOneHistory, SmallSwings, count,
+}
 import random
 import ./model { Chart, Level, Line, Sketch, Slope, cubic_curve }
 
@@ -169,12 +171,39 @@ fn count_across_restart(before: [Int], after: [Int]) -> Count {
 
 test "cycles from both sides of a restart aren't made into a weaker test" {
   counted = count_across_restart([0, 90, 10, 100], [10, 20, 0])
-  short = counted.shorten(cubic_curve(), 0.0) catch _ { return }
-  expect model.cubic_damage(model.count(short.history)) == model.cubic_damage(counted)
+  expect counted.shorten(cubic_curve(), 0.0) fails NotOneHistory {}
+  expect "{NotOneHistory {}}" == "these cycles and leftovers don't fit together as one history"
 }
 
 test "cycles without their leftovers aren't made into a weaker test" {
-  counted = Count { cycles: count(nested).cycles }
-  short = counted.shorten(cubic_curve(), 0.0) catch _ { return }
-  expect model.cubic_damage(model.count(short.history)) == model.cubic_damage(counted)
+  expect Count { cycles: count(nested).cycles }.shorten(cubic_curve(), 0.0) fails NotOneHistory {}
+}
+
+test "after a restart, a shortened history has the right damage or is refused" (
+  before: List<Level>,
+  after: List<Level>,
+  percent: Percent,
+) {
+  (first, second) = (model.history_of(before), model.history_of(after))
+  short = count_across_restart(first, second)
+      .shorten(cubic_curve(), F64(percent) / 100.0) catch NotOneHistory(_) {
+    return
+  }
+
+  total = F64(model.cubic_damage(model.count(first + second)))
+  kept = F64(model.cubic_damage(model.count(short.history)))
+  expect kept.is_near(total * (1.0 - short.loss), 1e-12 * total)
+}
+
+test "a history can be shortened after a restart from its saved turning points" (
+  before: List<Level>,
+  after: List<Level>,
+  percent: Percent,
+) {
+  (first, second) = (model.history_of(before), model.history_of(after))
+  var counter = Counter()
+  cycles = counter.add(first)
+  saved = Count { cycles, leftovers: counter.leftovers }.turning_points().map(point => point.value)
+  max_loss = F64(percent) / 100.0
+  expect shortened(saved + second, max_loss) == shortened(first + second, max_loss)
 }
