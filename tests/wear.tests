@@ -47,6 +47,14 @@ test "points that are too close for floats to tell apart still make a line" {
   expect is_close(curve_of([(top - 2, 100), (top, 1)]).life(top - 1), 10.0)
 }
 
+test "lives that are too close for floats to tell apart still make a line" {
+  // Life is inversely proportional to range, so at half the range it's twice as long.
+  near: u64 = (1 << 60) + 127
+  curve = curve_of([(near, near + 2), (near + 2, near)])
+  expect is_close(curve.life(near / 2), 2.0 * F64(near))
+  expect is_close(curve.life(1), F64(near) * F64(near))
+}
+
 test "rounding doesn't make a swing just below a knee more damaging than one beyond it" {
   knee: u64 = 1 << 50
   curve = curve_of([(1, 49), (knee, 1), (4 * knee, 1)])
