@@ -55,6 +55,31 @@ test "lives that are too close for floats to tell apart still make a line" {
   expect is_close(curve.life(1), F64(near) * F64(near))
 }
 
+type Power = Int where 1 <= it <= 3
+type Shift = Int where 0 <= it < 64
+
+// The shift makes a small number as likely as a large one.
+data Scaled { digits: u64, shift: Shift }
+
+fn Scaled.below(self, limit: u64) -> u64 { (@digits % limit) >> @shift }
+
+// The line from (a^p, b^q) to (b^p, a^q) has a life of just (a * b / x)^q at x^p, so this needs no
+// logarithms and subtracts no floats.
+test "life follows a known power law, however close or far apart the points are" (
+  first: Scaled,
+  step: Scaled,
+  tried: Scaled,
+  p: Power,
+  q: Power,
+) {
+  half: u64 = 1 << (64 / max(Int(p), Int(q)) - 1)
+  a = 1 + first.below(half - 1)
+  b = a + 1 + step.below(half - 1)
+  x = 1 + tried.below(b)
+  curve = curve_of([(a.pow(p), b.pow(q)), (b.pow(p), a.pow(q))])
+  expect is_close(curve.life(x.pow(p)), (F64(a) * F64(b) / F64(x)).powi(q))
+}
+
 test "rounding doesn't make a swing just below a knee more damaging than one beyond it" {
   knee: u64 = 1 << 50
   curve = curve_of([(1, 49), (knee, 1), (4 * knee, 1)])
