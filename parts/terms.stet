@@ -167,7 +167,7 @@ pub spec fn Curve.has_int_lives(self) -> Bool {
 }
 
 // Two different ranges are inside one falling line of the curve, or on its extension to small
-// swings. Their lives are then in the order that `pow` gives them, which the prover can't follow.
+// swings. Their lives are then in the order that `exp` gives them, which the prover can't follow.
 pub spec fn Curve.is_one_slope(self, smaller: Int, larger: Int) -> Bool {
   smaller < larger
     and ((@small_swings is :extended and larger < @points[0].range) or any i in 1..@points.size {

@@ -140,10 +140,11 @@ fn kept_between(life: F64, shortest: F64, longest: F64) -> F64 {
 
 fn life_on_line(first: CurvePoint, second: CurvePoint, range: u64) -> F64 {
   fraction = log_ratio(range, first.range) / log_ratio(second.range, first.range)
-  F64(first.life) * (F64(second.life) / F64(first.life)).pow(fraction)
+  F64(first.life) * (fraction * log_ratio(second.life, first.life)).exp()
 }
 
-// ln(a / b). It subtracts first, since two large ranges may round to the same float.
+// ln(a / b). It subtracts first, since a quotient of floats loses the difference between two close
+// numbers.
 fn log_ratio(a: u64, b: u64) -> F64 {
   if a >= b { (F64(a - b) / F64(b)).log1p() } else { -(F64(b - a) / F64(a)).log1p() }
 }
