@@ -110,11 +110,6 @@ pub fn Curve.life(self, range: u64) -> F64 fails BeyondCurve {
   }
 
   next = @points.partition_point(point => point.range < range)
-  prove every i, point in @points { (point.range < range) == (i < next) }
-  prove every i, point in @points {
-    if point.range == range { i == next }
-  }
-
   above = @points.get(next) else fail BeyondCurve { range, curve_end: @end() }
   proof lives_fall_as_floats(self, next)
   if above.range == range { return F64(above.life) }

@@ -61,6 +61,7 @@ proof fn turn_is_found(history: [Int], at: Int) {
     if earlier.size > 0 {
       last = turns(earlier)[turns(earlier).size - 1]
       if at < last.at {
+        // A new sample changes nothing before the last turning point.
         prove is_turning_point(history, at) == is_turning_point(earlier, at)
       } else {
         // Only the start of the last flat stretch can stop being a turning point.
