@@ -5,6 +5,15 @@ SPEC.md leaves these open. Each says what the package does until the owner decid
 
 - **Do the leftovers do damage?** Each swing between two leftovers counts as half a cycle, as in
   ASTM E1049. The largest swing is always among them, so ignoring them would understate the wear.
+- **Is a history run once, or over and over?** Once. If it's repeated, its leftovers close into
+  whole cycles, so multiplying `damage` by the number of repeats can understate the wear. README.md's
+  example does 0.000565 once, but 0.001065 for each repeat. A call for repeated histories could
+  close the leftovers.
+- **May shortening drop leftovers?** No, so a history that only builds up or dies away keeps all its
+  turning points, even those whose swings are harmless. It could trim the small ones at each end.
+- **Should a counter keep its positions across a restart?** It doesn't, so a caller who wants to
+  shorten has to save every turning point. A counter could instead resume from its leftovers and
+  its size.
 - **What is "the largest swing"?** It's the one between the history's highest and lowest samples.
   Shortening also keeps every closed cycle of that same size, so it can't shorten a history whose
   swings are all alike.
@@ -37,7 +46,5 @@ SPEC.md leaves these open. Each says what the package does until the owner decid
   order, but one range can't have two lives.
 - Of cycles with the same range, shortening drops the earliest first. If a caller has reordered a
   count's cycles, that's the first in its list.
-- Shortening never drops a leftover, so a history that only builds up or dies away keeps all its
-  turning points.
 - A bin width below 1, a `max_loss` outside 0 to 1, or more than 2^56 samples is the caller's
   mistake, and panics.

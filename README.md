@@ -36,7 +36,7 @@ demo/main.stet does the same with a longer recording. Build it with `stet build 
 | `counted.damage(curve)` | The share of the part's life that's used up, by Miner's rule. It fails if a swing is beyond the curve's last point. |
 | `counted.shorten(curve, max_loss)` | A shorter `history`, the cycles that were `kept` and `dropped`, and the `loss`, which is at most 0.01 of the damage by default. It fails as `damage` does, and with `NotOneHistory` if you built a `Count` whose points don't make its swings. |
 
-**A range is from valley to peak.** If your curve gives amplitudes, double them. Damage depends on the range alone, with no correction for the mean. Cycles close by the four-point rule, which gives the same totals for each range as ASTM E1049.
+**A range is from valley to peak.** If your curve gives amplitudes, double them. Damage depends on the range alone, with no correction for the mean. It's the damage of running the history once: if it's repeated, the leftovers close too, and each repeat can do more. Cycles close by the four-point rule, which gives the same totals for each range as ASTM E1049.
 
 ## Counting in pieces
 A `Counter` takes a history as it arrives, returns each cycle as it closes, and keeps only the leftovers. Here `pieces` is a list of lists of samples.
@@ -88,7 +88,7 @@ The proofs cover every history and curve, for calls that return.
 
 **Only tested**
 - Which swing makes the cycle where equal ones overlap, and that the totals are ASTM E1049's. The tests compare whole counts with a slow model, on every short history of a few levels and on generated ones, and with the standard's method and example.
-- That life follows a straight line between two points and on the extension, and the order of damage in the cases left out above. The tests use curves with knees, level stretches and fatigue limits, and allow for rounding.
+- That life follows a straight line between two points and on the extension, and the order of damage in the cases left out above. The tests use curves with knees, level stretches and fatigue limits, and known power laws with points at any spacing. They allow for rounding.
 - That rounding in the damage and the `loss` is small, and the values of `mean()` and `total()`.
 - That a new `Counter` can carry on from an old one's leftovers, and that saved turning points shorten as the whole history would.
 
