@@ -8,8 +8,9 @@ pub module
 
 must only panic explicitly
 
+import u128
 import sorted/numbers
 
-part parts/points, parts/counting, parts/pieces, parts/tabulating, parts/wear, parts/shortening
-part parts/terms, proofs/points, proofs/counting, proofs/loops, proofs/pieces, proofs/wear
-part proofs/dropping, proofs/recounting, proofs/largest
+part parts/points, parts/counting, parts/pieces, parts/tabulating, parts/wear, parts/correcting
+part parts/shortening, parts/terms, proofs/points, proofs/counting, proofs/loops, proofs/pieces
+part proofs/wear, proofs/dropping, proofs/recounting, proofs/largest

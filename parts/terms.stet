@@ -138,8 +138,12 @@ pub spec fn makes_a_curve(points: [CurvePoint]) -> Bool {
     }
 }
 
-// The points really have this fault, at the range that it names.
-pub spec fn has_fault(points: [CurvePoint], fault: CurveError) -> Bool {
+pub spec fn has_sound_strength(correction: Correction) -> Bool {
+  if correction is :goodman(strength) { strength >= 1 } else { true }
+}
+
+// The points or the correction really have this fault, at the range that it names.
+pub spec fn has_fault(points: [CurvePoint], correction: Correction, fault: CurveError) -> Bool {
   match fault {
     :too_few_points => every a in points {
       every b in points { a == b }
@@ -152,6 +156,7 @@ pub spec fn has_fault(points: [CurvePoint], fault: CurveError) -> Bool {
     :life_rises(range) => any a in points {
       any b in points { a.range < range and b.range == range and a.life < b.life }
     }
+    :strength_below_one => not has_sound_strength(correction)
   }
 }
 
@@ -181,6 +186,51 @@ pub spec fn Curve.is_one_slope(self, smaller: Int, larger: Int) -> Bool {
 pub spec fn Curve.life_at(self, size: Int) -> F64 {
   if not (0 <= size <= @end()) { return 0.0 }
   @life(u64(size)) catch _ { 0.0 }
+}
+
+pub spec fn peak_of(swing: Cycle) -> Int { max(swing.start.value, swing.turn.value) }
+
+pub spec fn Curve.is_broken_by(self, swing: Cycle) -> Bool {
+  @correction is :goodman(strength) and peak_of(swing) >= strength
+}
+
+// For a mean above zero, range / (1 - mean / strength), rounded up.
+pub spec fn goodman_size(swing: Cycle, strength: Int) -> Int {
+  twice_mean = swing.start.value + swing.turn.value
+  if not (0 < twice_mean < 2 * strength) { return size_of(swing) }
+  (size_of(swing) * 2 * strength).ceil_div(2 * strength - twice_mean)
+}
+
+// `root` is the least whole number whose square is at least `square`.
+pub spec fn is_root_up(root: Int, square: Int) -> Bool {
+  root >= 0 and root * root >= square and (root == 0 or (root - 1) * (root - 1) < square)
+}
+
+pub spec fn root_up(square: Int) -> Int {
+  claim is_root_up(result, square)
+  decreases square
+
+  if square <= 0 { return 0 }
+  root = root_up(square - 1)
+  if root * root >= square { root } else { root + 1 }
+}
+
+// For a peak above zero, the square root of 2 * peak * range, rounded up.
+pub spec fn swt_size(swing: Cycle) -> Int {
+  if peak_of(swing) > 0 { root_up(2 * peak_of(swing) * size_of(swing)) } else { 0 }
+}
+
+pub spec fn Curve.corrected_size(self, swing: Cycle) -> Int {
+  match @correction {
+    :uncorrected => size_of(swing)
+    :goodman(strength) => goodman_size(swing, strength)
+    :swt => swt_size(swing)
+  }
+}
+
+// The curve gives a life for this swing.
+pub spec fn Curve.covers(self, swing: Cycle) -> Bool {
+  not @is_broken_by(swing) and @corrected_size(swing) <= @end()
 }
 
 // Miner's rule for the swings that are smaller than `limit`: for each size from the smallest up,

@@ -9,9 +9,12 @@ pub data CurvePoint { range: u64, life: u64 }
 // to them, or that point is a fatigue limit, below which they're harmless.
 pub type SmallSwings = extended | harmless
 
-// Life against swing size, as straight lines between points on log-log axes.
-pub type Curve { points: List<CurvePoint>, small_swings: SmallSwings } where points.size >= 2
+// Life against swing size, as straight lines between points on log-log axes. The points
+// describe swings around zero, and the correction says how other swings compare with those.
+pub type Curve { points: List<CurvePoint>, small_swings: SmallSwings, correction: Correction }
+  where points.size >= 2
   claim every point in @points { point.range > 0 and point.life > 0 }
+  claim has_sound_strength(@correction)
 
   // From each point to any later one, the range rises and the life doesn't.
   claim every j in 0..@points.size {
@@ -27,6 +30,7 @@ pub type CurveError =
   | zero_life(u64)
   | two_lives(u64)
   | life_rises(u64)
+  | strength_below_one
 
 CurveError is Shown {
   fn text(self) -> Text {
@@ -36,6 +40,7 @@ CurveError is Shown {
       :zero_life(range) => "the life at range {range} is 0"
       :two_lives(range) => "range {range} has two different lives"
       :life_rises(range) => "the life at range {range} is longer than at a smaller range"
+      :strength_below_one => "a strength has to be at least 1"
     }
   }
 }
@@ -52,16 +57,20 @@ BeyondCurve is Shown {
 
 // The points may be in any order. Life may not rise with range, or the smallest cycles wouldn't be
 // the least damaging.
-pub fn Curve.new(points: [CurvePoint], small_swings: SmallSwings = :extended) -> Curve
-    fails CurveError {
-  claim succeeds == makes_a_curve(points)
-  claim if fails CurveError(fault) { has_fault(points, fault) }
+pub fn Curve.new(
+  points: [CurvePoint],
+  small_swings: SmallSwings = :extended,
+  correction: Correction = :uncorrected,
+) -> Curve fails CurveError {
+  claim succeeds == (makes_a_curve(points) and has_sound_strength(correction))
+  claim if fails CurveError(fault) { has_fault(points, correction, fault) }
 
   // The curve holds just what it was given.
   claim if succeeds {
     (every point in points { result.points.has(point) })
       and (every point in result.points { points.has(point) })
       and result.small_swings == small_swings
+      and result.correction == correction
   }
 
   var ordered = points.sorted_by(point => point.range)
@@ -80,7 +89,8 @@ pub fn Curve.new(points: [CurvePoint], small_swings: SmallSwings = :extended) ->
     }
   }
 
-  Curve { points: ordered, small_swings }
+  if correction is :goodman(strength) and strength < 1 { fail :strength_below_one }
+  Curve { points: ordered, small_swings, correction }
 }
 
 // The largest range that the curve gives a life for.
@@ -92,6 +102,7 @@ pub fn Curve.end(self) -> u64 {
 }
 
 // The number of cycles of this range that a part lasts for, which is infinite if they're harmless.
+// They're taken to be around zero, so the correction plays no part.
 pub fn Curve.life(self, range: u64) -> F64 fails BeyondCurve {
   claim fails == (range > @end())
   claim if fails BeyondCurve(beyond) { beyond.range == range and beyond.curve_end == @end() }

@@ -1,7 +1,8 @@
 // A slow, plain version of the package, written from the definitions. It shares only the data
 // types.
 
-import rainflow { Count, Curve, CurvePoint, Cycle, Point, SmallSwings }
+import big
+import rainflow { Correction, Count, Curve, CurvePoint, Cycle, Point, SmallSwings }
 
 // With so few levels, a generated history is full of ties and flat stretches.
 pub type Level = Int where -3 <= it <= 3
@@ -135,4 +136,47 @@ pub fn Chart.damage(self, counted: Count) -> F64 {
   }
 
   damage
+}
+
+pub fn swing(from: Int, to: Int) -> Cycle {
+  Cycle { start: Point { at: 0, value: from }, turn: Point { at: 1, value: to } }
+}
+
+// Life is 10^12 / range^3.
+pub fn steel(correction: Correction) -> Curve {
+  points = [CurvePoint { range: 10, life: 1_000_000_000 }, CurvePoint { range: 1000, life: 1000 }]
+  Curve(points, correction: correction)
+}
+
+fn product(a: i128, b: i128) -> big.Integer {
+  big.Integer.from_i128(a).mul(big.Integer.from_i128(b))
+}
+
+// The least whole number that's enough, found by halving.
+fn least(is_enough: fn(i128) -> Bool) -> i128 {
+  var low: i128 = 0, high: i128 = 1
+  while not is_enough(high) { high *= 2 }
+  while low < high {
+    middle = (low + high) / 2
+    if is_enough(middle) { high = middle } else { low = middle + 1 }
+  }
+
+  low
+}
+
+// Neither divides nor takes a root. Under Goodman, the peak has to be below the strength.
+pub fn corrected_range(cycle: Cycle, correction: Correction) -> i128 {
+  range = gap(cycle.start, cycle.turn)
+  peak = i128(max(cycle.start.value, cycle.turn.value))
+  twice_mean = i128(cycle.start.value) + cycle.turn.value
+  match correction {
+    :uncorrected => range
+    :goodman(_) if twice_mean <= 0 => range
+    :goodman(strength) => {
+      twice = 2 * i128(strength)
+      least(n => product(n, twice - twice_mean).compare(product(range, twice)) >= 0)
+    }
+    :swt if peak <= 0 => 0
+    :swt => least(n => product(n, n).compare(product(2 * peak, range)) >= 0)
+  }
 }

@@ -159,4 +159,5 @@ test "a refusal names the range that's at fault" {
   expect "{CurveError.zero_life(5)}" == "the life at range 5 is 0"
   expect "{CurveError.two_lives(5)}" == "range 5 has two different lives"
   expect "{CurveError.life_rises(5)}" == "the life at range 5 is longer than at a smaller range"
+  expect "{CurveError.strength_below_one}" == "a strength has to be at least 1"
 }
