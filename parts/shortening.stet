@@ -28,7 +28,7 @@ NotOneHistory is Shown {
 // Drops closed cycles, smallest first, until one more would lose over `max_loss` of the damage. It
 // keeps the leftovers, and any cycle that's as large as the largest swing.
 pub fn Count.shorten(self, curve: Curve, max_loss: Share = 0.01) -> Shortened
-    fails BeyondCurve | NotOneHistory {
+    fails ReachesStrength | BeyondCurve | NotOneHistory {
   claim (fails BeyondCurve(_)) == (@largest_swing() > curve.end())
 
   // The count of a whole history is refused for nothing else, whatever order its cycles are in.

@@ -233,15 +233,38 @@ pub spec fn Curve.covers(self, swing: Cycle) -> Bool {
   not @is_broken_by(swing) and @corrected_size(swing) <= @end()
 }
 
-// Miner's rule for the swings that are smaller than `limit`: for each size from the smallest up,
-// the number of swings of that size over the life there.
+pub spec fn Curve.covers_all(self, swings: [Cycle]) -> Bool {
+  every swing in swings { @covers(swing) }
+}
+
+// The failure names the curve's strength, and the highest peak, which reaches it.
+pub spec fn Curve.names_highest_peak(self, fault: ReachesStrength, swings: [Cycle]) -> Bool {
+  @correction == :goodman(fault.strength)
+    and fault.peak >= fault.strength
+    and (any swing in swings { peak_of(swing) == fault.peak })
+    and every swing in swings { peak_of(swing) <= fault.peak }
+}
+
+// No swing breaks the part. The failure names the curve's end, and the largest corrected range,
+// which is beyond it.
+pub spec fn Curve.names_largest_range(self, beyond: BeyondCurve, swings: [Cycle]) -> Bool {
+  beyond.curve_end == @end()
+    and beyond.range > beyond.curve_end
+    and (any swing in swings { @corrected_size(swing) == beyond.range })
+    and every swing in swings {
+      not @is_broken_by(swing) and @corrected_size(swing) <= beyond.range
+    }
+}
+
+// Miner's rule for the swings whose corrected size is below `limit`: for each size from the
+// smallest up, the number of swings of that size over the life there.
 pub spec fn damage_below(limit: Int, swings: [Cycle], curve: Curve) -> F64 {
   require swings.size <= 1 << 56
   decreases limit
 
   if limit <= 0 { return 0.0 }
   smaller = damage_below(limit - 1, swings, curve)
-  alike = swings.count(swing => size_of(swing) == limit - 1)
+  alike = swings.count(swing => curve.corrected_size(swing) == limit - 1)
   if alike == 0 { smaller } else { smaller + F64(alike) / curve.life_at(limit - 1) }
 }
 

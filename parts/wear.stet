@@ -45,8 +45,8 @@ CurveError is Shown {
   }
 }
 
-// A swing was larger than any on the curve. Life tends to fall faster there than the curve's last
-// line would say, so a guess could make a part look safe.
+// A swing's corrected range was larger than any on the curve. Life tends to fall faster there than
+// the curve's last line would say, so a guess could make a part look safe.
 pub data BeyondCurve { range: u64, curve_end: u64 }
 
 BeyondCurve is Shown {
@@ -156,10 +156,11 @@ fn log_ratio(a: u64, b: u64) -> F64 {
 }
 
 // The share of a part's life that these swings use up, so that it's expected to fail at 1. Each
-// cycle uses 1 / life, and each half cycle half of that. The order of the cycles makes no
-// difference, even to the rounding.
-pub fn Count.damage(self, curve: Curve) -> F64 fails BeyondCurve {
-  claim fails == (@largest_swing() > curve.end())
+// cycle uses 1 / the life at its corrected range, and each half cycle half of that. The order of
+// the cycles makes no difference, even to the rounding.
+pub fn Count.damage(self, curve: Curve) -> F64 fails ReachesStrength | BeyondCurve {
+  spec swings = @cycles + @half_cycles()
+  claim succeeds == curve.covers_all(swings)
 
   // Each cycle counts once, and each half cycle half as much.
   claim if succeeds {
@@ -170,23 +171,58 @@ pub fn Count.damage(self, curve: Curve) -> F64 fails BeyondCurve {
     )
   }
 
-  // A failure names the largest swing, which tells the caller how far the curve has to reach.
-  claim if fails BeyondCurve(beyond) {
-    beyond.range == @largest_swing() and beyond.curve_end == curve.end()
+  // A failure names the worst swing, which tells the caller how strong the part has to be, or how
+  // far the curve has to reach.
+  claim if fails ReachesStrength(fault) { curve.names_highest_peak(fault, swings) }
+  claim if fails BeyondCurve(beyond) { curve.names_largest_range(beyond, swings) }
+
+  halves = @half_cycles()
+  curve.check_swings(@cycles, halves)
+  curve.damage_of(@cycles) + curve.damage_of(halves) / 2.0
+}
+
+// Fails for the worst of these swings, unless the curve gives a life for them all.
+fn Curve.check_swings(self, cycles: [Cycle], halves: [Cycle]) fails ReachesStrength | BeyondCurve {
+  claim succeeds == @covers_all(cycles + halves)
+  claim if fails ReachesStrength(fault) { @names_highest_peak(fault, cycles + halves) }
+  claim if fails BeyondCurve(beyond) { @names_largest_range(beyond, cycles + halves) }
+
+  if @correction is :goodman(strength) {
+    peak = max(highest_peak(cycles), highest_peak(halves))
+    if peak >= strength { fail ReachesStrength { peak, strength } }
   }
 
-  _ = curve.life(@largest_swing())
-  curve.damage_of(@cycles) + curve.damage_of(@half_cycles()) / 2.0
+  _ = @life(max(@largest_corrected(cycles), @largest_corrected(halves)))
+}
+
+// It's 0 if no peak is above that, and so is below any strength.
+fn highest_peak(swings: [Cycle]) -> Int {
+  claim every swing in swings { peak_of(swing) <= result }
+  claim result == 0 or any swing in swings { peak_of(swing) == result }
+
+  var highest = 0
+  for swing in swings { highest = max(highest, swing.peak()) }
+  highest
+}
+
+fn Curve.largest_corrected(self, swings: [Cycle]) -> u64 {
+  proved require every swing in swings { not @is_broken_by(swing) }
+  claim every swing in swings { @corrected_size(swing) <= result }
+  claim result == 0 or any swing in swings { @corrected_size(swing) == result }
+
+  var largest: u64 = 0
+  for swing in swings { largest = max(largest, @corrected(swing)) }
+  largest
 }
 
 fn Curve.damage_of(self, cycles: [Cycle]) -> F64 fails BeyondCurve {
-  claim if cycles.all(cycle => size_of(cycle) <= @end()) { succeeds }
-  claim if succeeds { identical(result, damage_below(@end() + 1, cycles, self)) }
+  proved require @covers_all(cycles)
+  claim succeeds and identical(result, damage_below(@end() + 1, cycles, self))
 
-  var ranges = cycles.map(cycle => cycle.range()), damage = 0.0
+  var ranges = cycles.map(cycle => @corrected(cycle)), damage = 0.0
   numbers.sort_u64s(edit ranges)
   runs = ranges.chunks_by(range => range)
-  proof runs_gather_sizes(ranges, cycles)
+  proof runs_gather_sizes(ranges, cycles, self)
   for at, alike in runs {
     invariant after_runs(runs, at) <= @end() + 1
     invariant identical(damage, damage_below(after_runs(runs, at), cycles, self))

@@ -60,7 +60,7 @@ spec fn after_runs(runs: [List<u64>], done: Int) -> Int {
 
 proof fn skipping_sizes(from: Int, to: Int, swings: [Cycle], curve: Curve) {
   require 0 <= from <= to, swings.size <= 1 << 56
-  require every swing in swings { not (from <= size_of(swing) < to) }
+  require every swing in swings { not (from <= curve.corrected_size(swing) < to) }
   claim identical(damage_below(to, swings, curve), damage_below(from, swings, curve))
   decreases to
 
@@ -98,21 +98,27 @@ proof fn sorted_runs(ranges: [u64]) {
   }
 }
 
-proof fn runs_gather_sizes(ranges: [u64], swings: [Cycle]) {
-  require ranges.sorted((a, b) => a < b), is_permutation(ranges, swings.map(swing => swing.range()))
+proof fn runs_gather_sizes(ranges: [u64], swings: [Cycle], curve: Curve) {
+  require ranges.sorted((a, b) => a < b), curve.covers_all(swings)
+  require is_permutation(ranges, swings.map(swing => curve.corrected(swing)))
 
   spec runs = ranges.chunks_by(range => range)
-  claim every run in runs { run.size == swings.count(swing => size_of(swing) == run[0]) }
-  claim every at, run in runs { after_runs(runs, at) <= run[0] }
-  claim every at, run in runs {
-    every swing in swings { not (after_runs(runs, at) <= size_of(swing) < run[0]) }
+  claim every run in runs {
+    run.size == swings.count(swing => curve.corrected_size(swing) == run[0])
   }
 
-  claim every swing in swings { size_of(swing) < after_runs(runs, runs.size) }
+  claim every at, run in runs { after_runs(runs, at) <= run[0] }
+  claim every at, run in runs {
+    every swing in swings {
+      not (after_runs(runs, at) <= curve.corrected_size(swing) < run[0])
+    }
+  }
+
+  claim every swing in swings { curve.corrected_size(swing) < after_runs(runs, runs.size) }
 
   sorted_runs(ranges)
-  prove every swing in swings { ranges.has(swing.range()) }
+  prove every swing in swings { ranges.has(curve.corrected(swing)) }
   prove every swing in swings {
-    any run in runs { run[0] == size_of(swing) }
+    any run in runs { run[0] == curve.corrected_size(swing) }
   }
 }

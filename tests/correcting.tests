@@ -1,5 +1,7 @@
-import rainflow { BeyondCurve, Correction, Curve, CurvePoint, ReachesStrength }
-import ./model { steel, swing }
+import rainflow {
+  BeyondCurve, Correction, Count, Counter, Curve, CurvePoint, ReachesStrength, count,
+}
+import ./model { Level, Sketch, road, steel, swing }
 
 const corrections: List<Correction> = [:uncorrected, :goodman(500), :swt]
 
@@ -108,5 +110,75 @@ test "raising or widening a swing never makes it last longer" {
       expect curve.swing_life(swing(low, high + 1)) <= life
       expect curve.swing_life(swing(low - 1, high)) <= life
     }
+  }
+}
+
+fn damage(history: [Int], correction: Correction) -> Text {
+  count(history).damage(steel(correction)).to_fixed(8)
+}
+
+test damage {
+  road, :uncorrected         => "0.00031144"
+  road, :goodman(500)        => "0.00039909"
+  road, :swt                 => "0.00035763"
+  [0, 499], :goodman(500)    => "0.00049551"
+  [-700, 300], :goodman(500) => "0.00050000"
+  [-1500, 100], :swt         => "0.00009066"
+}
+
+test "a lone sample does no damage however high it is, and nor does compression under SWT" {
+  expect count([600]).damage(steel(:goodman(500))) == 0.0
+  expect count([-900, -100, -900, -300, -600, -400, -500, -100]).damage(steel(:swt)) == 0.0
+}
+
+test "damage is refused for the highest peak, before any swing that's beyond the curve" {
+  curve = steel(:goodman(500))
+  expect count([0, 500]).damage(curve) fails ReachesStrength { peak: 500, strength: 500 }
+  expect count([-900, 520, 0, 510]).damage(curve) fails ReachesStrength { peak: 520, strength: 500 }
+  expect count([-2000, 0, -3000, 505, 0, 510]).damage(curve) fails ReachesStrength {
+    peak: 510,
+    strength: 500,
+  }
+
+  expect Count { cycles: [swing(0, 501), swing(530, 0), swing(0, 502)] }.damage(
+    curve
+  ) fails ReachesStrength { peak: 530, strength: 500 }
+}
+
+test "damage is refused for the largest corrected range, which may not be the largest swing's" {
+  curve = steel(:swt)
+  expect count([-100, 700]).damage(curve) fails BeyondCurve { range: 1059, curve_end: 1000 }
+  expect Count { cycles: [swing(-100, 700), swing(-5000, 1), swing(100, 900)] }.damage(
+    curve
+  ) fails BeyondCurve { range: 1200, curve_end: 1000 }
+}
+
+test "the fatigue limit applies to the corrected range" {
+  points = [CurvePoint { range: 200, life: 125_000 }, CurvePoint { range: 1000, life: 1000 }]
+  (plain, goodman) = (Curve(points, :harmless), Curve(points, :harmless, :goodman(500)))
+  expect count([300, 400, 300]).damage(plain) == 0.0
+  expect count([300, 400, 300]).damage(goodman).to_fixed(8) == "0.00003726"
+  expect count([-50, 50, -50]).damage(plain) == 0.0 and count([-50, 50, -50]).damage(goodman) == 0.0
+}
+
+test "corrected damage is the model's, in any order" (history: List<i8>, sketch: Sketch) {
+  counted = count(history.map(sample => Int(sample)))
+  for chart in sketch.chart(40).with_each_correction(128) {
+    total = counted.damage(chart.curve())
+    expect total.is_near(chart.damage(counted), 1e-12 * total)
+    expect Count { ..counted, cycles: counted.cycles.reversed() }.damage(chart.curve()) == total
+  }
+}
+
+test "corrected damage can be added up piece by piece" (pieces: List<List<Level>>, sketch: Sketch) {
+  for chart in sketch.chart(1).with_each_correction(3) {
+    var counter = Counter(), total = 0.0
+    for piece in pieces {
+      total += Count { cycles: counter.add(model.history_of(piece)) }.damage(chart.curve())
+    }
+
+    total += Count { leftovers: counter.leftovers }.damage(chart.curve())
+    whole = model.count(pieces.flat_map(piece => model.history_of(piece)))
+    expect total.is_near(chart.damage(whole), 1e-12 * total)
   }
 }

@@ -100,7 +100,11 @@ pub data Line { width: Width, slope: Slope }
 pub data Sketch { first_range: Width, lines: [Line; 3], small_swings: SmallSwings }
 
 // A curve's points in order, which the model reads for itself.
-pub data Chart { points: List<CurvePoint>, small_swings: SmallSwings }
+pub data Chart {
+  points: List<CurvePoint>,
+  small_swings: SmallSwings,
+  correction: Correction = :uncorrected,
+}
 
 // The chart has a range of `unit` for each of the sketch's, and reaches at least 7 of those.
 pub fn Sketch.chart(self, unit: Int) -> Chart {
@@ -116,11 +120,23 @@ pub fn Sketch.chart(self, unit: Int) -> Chart {
   Chart { points, small_swings: @small_swings }
 }
 
-pub fn Chart.curve(self) -> Curve { Curve(@points, @small_swings) }
+// The same chart under each correction, for samples from -top to top. It gains a last line, which
+// reaches any corrected range of theirs.
+pub fn Chart.with_each_correction(self, top: Int) -> List<Chart> {
+  last = @points[@points.size - 1]
+  points = @points + [CurvePoint { range: last.range + u64(2 * top + 2), life: last.life / 2 }]
+  [Correction.uncorrected, :goodman(top + 1), :swt].map(correction => Chart {
+    ..self,
+    points,
+    correction,
+  })
+}
+
+pub fn Chart.curve(self) -> Curve { Curve(@points, @small_swings, @correction) }
 
 // The share of a part's life that one cycle of this range uses up.
 pub fn Chart.cost(self, range: i128) -> F64 {
-  if range < @points[0].range and @small_swings is :harmless { return 0.0 }
+  if range == 0 or (range < @points[0].range and @small_swings is :harmless) { return 0.0 }
   var i = 1
   while @points[i].range < range { i += 1 }
   (left, right) = (@points[i - 1], @points[i])
@@ -128,11 +144,13 @@ pub fn Chart.cost(self, range: i128) -> F64 {
   (F64(range) / F64(left.range)).pow(exponent) / F64(left.life)
 }
 
+pub fn Chart.cost_of(self, cycle: Cycle) -> F64 { @cost(corrected_range(cycle, @correction)) }
+
 pub fn Chart.damage(self, counted: Count) -> F64 {
   var damage = 0.0
-  for cycle in counted.cycles { damage += @cost(gap(cycle.start, cycle.turn)) }
+  for cycle in counted.cycles { damage += @cost_of(cycle) }
   for i in 1..counted.leftovers.size {
-    damage += @cost(gap(counted.leftovers[i - 1], counted.leftovers[i])) / 2.0
+    damage += @cost_of(Cycle { start: counted.leftovers[i - 1], turn: counted.leftovers[i] }) / 2.0
   }
 
   damage
@@ -147,6 +165,9 @@ pub fn steel(correction: Correction) -> Curve {
   points = [CurvePoint { range: 10, life: 1_000_000_000 }, CurvePoint { range: 1000, life: 1000 }]
   Curve(points, correction: correction)
 }
+
+// Its cycle of 150 is wholly below zero, and its cycle of 100 is far above.
+pub const road: List<Int> = [-400, -200, -350, 400, 300, 450]
 
 fn product(a: i128, b: i128) -> big.Integer {
   big.Integer.from_i128(a).mul(big.Integer.from_i128(b))
