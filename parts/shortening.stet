@@ -9,7 +9,7 @@ pub data Shortened {
   history: List<Int>,
   // Their cycles and leftovers, with their positions in the original history.
   kept: Count,
-  // The other cycles, smallest first.
+  // The other cycles, in the order that they were dropped.
   dropped: List<Cycle>,
   // The share of the original damage that went with them.
   loss: F64,
@@ -25,15 +25,20 @@ NotOneHistory is Shown {
   }
 }
 
-// Drops closed cycles, smallest first, until one more would lose over `max_loss` of the damage. It
-// keeps the leftovers, and any cycle that's as large as the largest swing.
+// Drops closed cycles until one more would lose over `max_loss` of the damage. They go in order of
+// corrected range, then of true range, then earliest first. It keeps the leftovers, and any cycle
+// whose true range is as large as the largest swing.
 pub fn Count.shorten(self, curve: Curve, max_loss: Share = 0.01) -> Shortened
     fails ReachesStrength | BeyondCurve | NotOneHistory {
-  claim (fails BeyondCurve(_)) == (@largest_swing() > curve.end())
+  // It fails wherever damage does, and in the same way.
+  spec swings = @cycles + @half_cycles()
+  claim (fails ReachesStrength(_) or fails BeyondCurve(_)) == not curve.covers_all(swings)
+  claim if fails ReachesStrength(fault) { curve.names_highest_peak(fault, swings) }
+  claim if fails BeyondCurve(beyond) { curve.names_largest_range(beyond, swings) }
 
   // The count of a whole history is refused for nothing else, whatever order its cycles are in.
   claim every whole: List<Int> {
-    if @has_swings_of(whole) { fails == (@largest_swing() > curve.end()) }
+    if @has_swings_of(whole) { succeeds == curve.covers_all(swings) }
   }
 
   claim if succeeds {
@@ -43,7 +48,7 @@ pub fn Count.shorten(self, curve: Curve, max_loss: Share = 0.01) -> Shortened
   }
 
   claim if succeeds {
-    result.dropped.sorted((a, b) => size_of(a) < size_of(b))
+    result.dropped.sorted((a, b) => curve.goes_before(a, b))
       and result.kept.cycles.sorted((a, b) => a.start.at < b.start.at)
   }
 
@@ -52,20 +57,17 @@ pub fn Count.shorten(self, curve: Curve, max_loss: Share = 0.01) -> Shortened
     is_recount_of(count(result.history), result.kept, result.kept.turning_points())
   }
 
-  // No cycle is dropped while a smaller one is kept.
+  // No cycle is dropped while one that should go before it is kept.
   claim if succeeds {
     every dropped in result.dropped {
-      every kept in result.kept.cycles { size_of(dropped) <= size_of(kept) }
+      every kept in result.kept.cycles { not curve.goes_before(kept, dropped) }
     }
   }
 
   // Nor while a less damaging one is kept. That's one with a longer life.
   claim if succeeds and curve.has_int_lives() {
     every dropped in result.dropped {
-      every kept in result.kept.cycles {
-        curve.life(dropped.range()) >= curve.life(kept.range())
-          or curve.is_one_slope(size_of(dropped), size_of(kept))
-      }
+      every kept in result.kept.cycles { curve.lasts_as_long(dropped, kept) }
     }
   }
 
@@ -73,9 +75,9 @@ pub fn Count.shorten(self, curve: Curve, max_loss: Share = 0.01) -> Shortened
   claim if succeeds and @cycles.sorted((a, b) => a.start.at < b.start.at) {
     every dropped in result.dropped {
       every kept in result.kept.cycles {
-        if size_of(dropped) == size_of(kept) { dropped.start.at <= kept.start.at }
+        curve.goes_before(dropped, kept) or dropped.start.at <= kept.start.at
       }
-    }
+    } and result.dropped.sorted((a, b) => not curve.goes_before(b, a) and a.start.at < b.start.at)
   }
 
   // The loss is the dropped cycles' share of the damage, and is no more than was allowed.
@@ -84,11 +86,11 @@ pub fn Count.shorten(self, curve: Curve, max_loss: Share = 0.01) -> Shortened
       and result.loss <= max_loss
   }
 
-  // It drops all that it may: the smallest cycle that's kept would have lost too much.
+  // It drops all that it may: the cycle that was next to go would have lost too much.
   claim if succeeds {
     every next in result.kept.cycles {
       if size_of(next) < @largest_swing()
-          and every kept in result.kept.cycles { size_of(next) <= size_of(kept) } {
+          and every kept in result.kept.cycles { not curve.goes_before(kept, next) } {
         not (share_of(result.dropped + [next], curve, @damage(curve)) <= max_loss)
       }
     }
@@ -103,16 +105,10 @@ pub fn Count.shorten(self, curve: Curve, max_loss: Share = 0.01) -> Shortened
     every point in @leftovers { result.history.has(point.value) }
   }
 
-  // A cycle is always larger than those nested in it, so they go before it does.
-  var dropped = @cycles.sorted_by(cycle => cycle.range())
+  total = @damage(curve)
+  var dropped = curve.in_dropping_order(@cycles)
   spec by_size = dropped
 
-  // The sort is stable, so cycles of one size stay in the order of their starts.
-  prove if @cycles.sorted((a, b) => a.start.at < b.start.at) {
-    by_size.sorted((a, b) => size_of(a) == size_of(b) and a.start.at < b.start.at)
-  }
-
-  total = @damage(curve)
   (size, loss) = affordable(dropped, curve, @largest_swing(), total, max_loss)
   kept = in_order(dropped.split_off(size), @leftovers)
   proof smaller_ones_do_less_damage(curve, dropped, kept.cycles)
@@ -121,9 +117,23 @@ pub fn Count.shorten(self, curve: Curve, max_loss: Share = 0.01) -> Shortened
   points = kept.turning_points()
   history = points.map(point => point.value)
   recount = count(history)
-  proof recounting_finds_what_was_kept(self, dropped, kept, points, recount)
+  proof recounting_finds_what_was_kept(self, curve, dropped, kept, points, recount)
   if at_own_positions(recount, points) != kept { fail NotOneHistory {} }
   Shortened { history, kept, dropped, loss }
+}
+
+// A cycle's corrected range is never less than those of the cycles nested in it, and its true range
+// is always more, so they go before it does.
+fn Curve.in_dropping_order(self, cycles: [Cycle]) -> List<Cycle> {
+  proved require @covers_all(cycles)
+  claim is_permutation(result, cycles) and result.sorted((a, b) => @goes_before(a, b))
+
+  // The sort is stable, so cycles that are alike stay in the order of their starts.
+  claim if cycles.sorted((a, b) => a.start.at < b.start.at) {
+    result.sorted((a, b) => not @goes_before(b, a) and a.start.at < b.start.at)
+  }
+
+  cycles.sorted_by(cycle => (@corrected(cycle), cycle.range()))
 }
 
 // Takes a count of the points' values, whose positions are indexes of the points, and gives each
@@ -147,8 +157,8 @@ fn affordable(
   largest_swing: u64,
   total: F64,
   max_loss: Share,
-) -> (Size, F64) fails BeyondCurve {
-  claim if largest_swing <= curve.end() { succeeds }
+) -> (Size, F64) fails ReachesStrength | BeyondCurve {
+  claim if curve.covers_all(cycles) { succeeds }
   claim if succeeds {
     result.0 <= cycles.size and every i in 0..result.0 { size_of(cycles[i]) < largest_swing }
   }
@@ -168,7 +178,7 @@ fn affordable(
     if cycle.range() >= largest_swing { return (at, loss) }
 
     // If no swing does any damage, then none of it can be lost.
-    with_cycle = if total == 0.0 { 0.0 } else { loss + 1.0 / curve.life(cycle.range()) / total }
+    with_cycle = if total == 0.0 { 0.0 } else { loss + 1.0 / curve.swing_life(cycle) / total }
     if not (with_cycle <= max_loss) { return (at, loss) }
     loss = with_cycle
   }

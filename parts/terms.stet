@@ -272,7 +272,20 @@ pub spec fn damage_below(limit: Int, swings: [Cycle], curve: Curve) -> F64 {
 pub spec fn share_of(cycles: [Cycle], curve: Curve, total: F64) -> F64 {
   last = cycles.last() else return 0.0
   if total == 0.0 { return 0.0 }
-  share_of(cycles[..cycles.size - 1], curve, total) + 1.0 / curve.life_at(size_of(last)) / total
+  share_of(cycles[..cycles.size - 1], curve, total)
+    + 1.0 / curve.life_at(curve.corrected_size(last)) / total
+}
+
+// Shortening goes by corrected range, and then by true range.
+pub spec fn Curve.goes_before(self, a: Cycle, b: Cycle) -> Bool {
+  @corrected_size(a) < @corrected_size(b)
+    or (@corrected_size(a) == @corrected_size(b) and size_of(a) < size_of(b))
+}
+
+// Swing a has at least the life of b, or else it has the smaller corrected range on one slope.
+pub spec fn Curve.lasts_as_long(self, a: Cycle, b: Cycle) -> Bool {
+  @life_at(@corrected_size(a)) >= @life_at(@corrected_size(b))
+    or @is_one_slope(@corrected_size(a), @corrected_size(b))
 }
 
 // A point of the shortened history, at the position that it came from.

@@ -71,6 +71,7 @@ proof fn counting_values(points: [Point], cycles: [Cycle], leftovers: [Point], s
 // rest.
 proof fn recounting_finds_what_was_kept(
   counted: Count,
+  curve: Curve,
   dropped: [Cycle],
   kept: Count,
   points: [Point],

@@ -2,7 +2,7 @@
 // took. An argument sets the number of samples.
 
 import parallel
-import rainflow { Counter, Curve, CurvePoint, Cycle }
+import rainflow { Correction, Count, Counter, Curve, CurvePoint, Cycle }
 import random
 
 type Shape =
@@ -51,7 +51,6 @@ fn lap(edit since: MonotonicTime) -> Int {
 }
 
 fn try_shape(shape: Shape, size: Size) {
-  curve = Curve([CurvePoint { range: 1, life: 1 << 62 }, CurvePoint { range: 1 << 40, life: 1 }])
   history = history_of(shape, size)
   var since = Clock.monotonic(), report = "{shape.name.pad_end(18)}"
 
@@ -69,18 +68,32 @@ fn try_shape(shape: Shape, size: Size) {
 
   width = Int(counted.largest_swing() / 64) + 1
   rows = counted.tabulate(width, width)
-  report.add(", table {lap(edit since)}")
-
-  damage = counted.damage(curve)
-  report.add(", damage {lap(edit since)}")
-
-  short = counted.shorten(curve)
-  Console.print("{report}, shorten {lap(edit since)} ms")
+  Console.print("{report}, table {lap(edit since)} ms")
 
   check(joined == counted, "the joined pieces")
   check(closed == counted.cycles.size and counter.leftovers == counted.leftovers, "the counter")
   check(counted.turning_points() == rainflow.turning_points(history), "the turning points")
   check(rows.sum(row => row.cycles) == closed, "the table")
+
+  strength = max(history.max() else 0, 0) + 1
+  for correction in [Correction.uncorrected, :goodman(strength), :swt] {
+    try_correction(history, counted, correction)
+  }
+}
+
+fn try_correction(history: [Int], counted: Count, correction: Correction) {
+  points = [CurvePoint { range: 1, life: 1 << 62 }, CurvePoint { range: 1 << 40, life: 1 }]
+
+  // A corrected range can be twice the highest peak.
+  curve = Curve(points + [CurvePoint { range: 1 << 41, life: 1 }], correction: correction)
+  var since = Clock.monotonic(), report = "  {correction}".pad_end(26)
+
+  damage = counted.damage(curve)
+  report.add(" damage {lap(edit since)}")
+
+  short = counted.shorten(curve)
+  Console.print("{report}, shorten {lap(edit since)} ms")
+
   recount = rainflow.count(short.history)
   check(levels(recount.cycles) == levels(short.kept.cycles), "the recounted cycles")
   check(levels(recount.half_cycles()) == levels(counted.half_cycles()), "the recounted leftovers")

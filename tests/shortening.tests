@@ -1,8 +1,9 @@
 import rainflow {
-  BeyondCurve, Count, Counter, Curve, CurvePoint, NotOneHistory, SmallSwings, count,
+  BeyondCurve, Correction, Count, Counter, Curve, CurvePoint, NotOneHistory, ReachesStrength,
+  SmallSwings, count,
 }
 import random
-import ./model { Chart, Level, Line, Sketch, Slope, cubic_curve }
+import ./model { Chart, Level, Line, Sketch, Slope, cubic_curve, road, steel }
 
 fn shortened(history: [Int], max_loss: F64) -> List<Int> {
   count(history).shorten(cubic_curve(), max_loss).history
@@ -111,9 +112,17 @@ fn check_loss(history: [Int], chart: Chart, max_loss: F64) {
 
   largest = (history.max() else 0) - (history.min() else 0)
   expect short.dropped.all(cycle => cycle.range() < largest)
+  expect short.history.min() == history.min() and short.history.max() == history.max()
+
+  order = original.cycles.sorted_by(cycle => {
+    (model.corrected_range(cycle, chart.correction), cycle.range(), cycle.start.at)
+  })
+
+  expect short.dropped == order[..short.dropped.size]
+  costs = short.dropped.map(cycle => chart.cost_of(cycle))
   for cycle in short.kept.cycles {
-    cost = chart.cost(cycle.range())
-    expect short.dropped.all(dropped => chart.cost(dropped.range()) <= cost * (1.0 + 1e-12))
+    cost = chart.cost_of(cycle)
+    expect costs.all(dropped => dropped <= cost * (1.0 + 1e-12))
 
     // No other cycle could have gone too. A harmless one always could.
     expect cycle.range() == largest or (cost > 0.0 and lost + cost > max_loss * total - rounding)
@@ -206,4 +215,65 @@ test "a history can be shortened after a restart from its saved turning points" 
   saved = Count { cycles, leftovers: counter.leftovers }.turning_points().map(point => point.value)
   max_loss = F64(percent) / 100.0
   expect shortened(saved + second, max_loss) == shortened(first + second, max_loss)
+}
+
+fn shortened_road(correction: Correction) -> (List<Int>, Text) {
+  short = count(road).shorten(steel(correction))
+  (short.history, short.loss.to_fixed(6))
+}
+
+test shortened_road {
+  :uncorrected  => ([-400, -200, -350, 450], "0.003211")
+  :goodman(500) => ([-400, 400, 300, 450], "0.008457")
+  :swt          => ([-400, 400, 300, 450], "0.000000")
+}
+
+test "of cycles with one corrected range, the inner go first, and the largest swing stays" {
+  short = count([-900, -100, -900, -300, -600, -400, -500, -100]).shorten(steel(:swt), 0.0)
+  expect short.history == [-900, -100, -900, -100] and short.loss == 0.0
+  expect model.values(short.dropped) == [(-400, -500), (-300, -600)]
+}
+
+test "with a correction, shortening fails wherever damage does" {
+  expect count([-900, 520, 0, 510]).shorten(steel(:goodman(500))) fails ReachesStrength {
+    peak: 520,
+    strength: 500,
+  }
+
+  expect count([-100, 700]).shorten(steel(:swt)) fails BeyondCurve { range: 1059, curve_end: 1000 }
+  expect count([-1500, 100, -1400, 100]).shorten(steel(:swt), 1.0).history == [-1500, 100]
+}
+
+test "shortening keeps its rules with each correction" (
+  history: List<i8>,
+  sketch: Sketch,
+  percent: Percent,
+) {
+  for chart in sketch.chart(40).with_each_correction(128) {
+    check_loss(history.map(sample => Int(sample)), chart, F64(percent) / 100.0)
+  }
+}
+
+test "shortening keeps its rules with each correction among ties" (
+  levels: List<Level>,
+  sketch: Sketch,
+  percent: Percent,
+) {
+  for chart in sketch.chart(1).with_each_correction(3) {
+    check_loss(model.history_of(levels), chart, F64(percent) / 100.0)
+  }
+}
+
+// Rounding up, and SWT's zero, give nested cycles the same corrected range.
+test "with a correction, every small history keeps just the cycles that it says" {
+  curve = steel(each(:goodman(4), :swt))
+  lowest = each(-4, -2, -1)
+  for levels in model.small_histories(5, 6) {
+    counted = count(levels.map(level => lowest + level))
+    if counted.cycles.size < 2 { continue }
+    for max_loss in [0.0, 0.1, 0.4, 1.0] {
+      short = counted.shorten(curve, max_loss)
+      expect model.values(model.count(short.history).cycles) == model.values(short.kept.cycles)
+    }
+  }
 }
