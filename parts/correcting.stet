@@ -57,6 +57,15 @@ inline fn Curve.corrected(self, swing: Cycle) -> u64 {
   }
 }
 
+fn Curve.corrected_ranges(self, swings: [Cycle]) -> List<u64> {
+  proved require every swing in swings { not @is_broken_by(swing) }
+  claim result == swings.map(swing => @corrected_size(swing))
+
+  // The loop is faster if it needn't ask which correction there is.
+  if @correction is :uncorrected { return swings.map(swing => swing.range()) }
+  swings.map(swing => @corrected(swing))
+}
+
 fn goodman_range(swing: Cycle, strength: Int) -> u64 {
   proved require peak_of(swing) < strength
   claim result == goodman_size(swing, strength)

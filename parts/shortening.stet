@@ -133,6 +133,8 @@ fn Curve.in_dropping_order(self, cycles: [Cycle]) -> List<Cycle> {
     result.sorted((a, b) => not @goes_before(b, a) and a.start.at < b.start.at)
   }
 
+  // One key is faster than two.
+  if @correction is :uncorrected { return cycles.sorted_by(cycle => cycle.range()) }
   cycles.sorted_by(cycle => (@corrected(cycle), cycle.range()))
 }
 

@@ -182,7 +182,8 @@ pub fn Count.damage(self, curve: Curve) -> F64 fails ReachesStrength | BeyondCur
 }
 
 // Fails for the worst of these swings, unless the curve gives a life for them all.
-fn Curve.check_swings(self, cycles: [Cycle], halves: [Cycle]) fails ReachesStrength | BeyondCurve {
+inline fn Curve.check_swings(self, cycles: [Cycle], halves: [Cycle])
+    fails ReachesStrength | BeyondCurve {
   claim succeeds == @covers_all(cycles + halves)
   claim if fails ReachesStrength(fault) { @names_highest_peak(fault, cycles + halves) }
   claim if fails BeyondCurve(beyond) { @names_largest_range(beyond, cycles + halves) }
@@ -205,11 +206,12 @@ fn highest_peak(swings: [Cycle]) -> Int {
   highest
 }
 
-fn Curve.largest_corrected(self, swings: [Cycle]) -> u64 {
+inline fn Curve.largest_corrected(self, swings: [Cycle]) -> u64 {
   proved require every swing in swings { not @is_broken_by(swing) }
   claim every swing in swings { @corrected_size(swing) <= result }
   claim result == 0 or any swing in swings { @corrected_size(swing) == result }
 
+  if @correction is :uncorrected { return largest_range(swings) }
   var largest: u64 = 0
   for swing in swings { largest = max(largest, @corrected(swing)) }
   largest
@@ -219,7 +221,7 @@ fn Curve.damage_of(self, cycles: [Cycle]) -> F64 fails BeyondCurve {
   proved require @covers_all(cycles)
   claim succeeds and identical(result, damage_below(@end() + 1, cycles, self))
 
-  var ranges = cycles.map(cycle => @corrected(cycle)), damage = 0.0
+  var ranges = @corrected_ranges(cycles), damage = 0.0
   numbers.sort_u64s(edit ranges)
   runs = ranges.chunks_by(range => range)
   proof runs_gather_sizes(ranges, cycles, self)

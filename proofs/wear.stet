@@ -100,7 +100,7 @@ proof fn sorted_runs(ranges: [u64]) {
 
 proof fn runs_gather_sizes(ranges: [u64], swings: [Cycle], curve: Curve) {
   require ranges.sorted((a, b) => a < b), curve.covers_all(swings)
-  require is_permutation(ranges, swings.map(swing => curve.corrected(swing)))
+  require is_permutation(ranges, swings.map(swing => u64(curve.corrected_size(swing))))
 
   spec runs = ranges.chunks_by(range => range)
   claim every run in runs {
