@@ -61,6 +61,82 @@ pub fn Count.tabulate(self, range_width: BinWidth = 1, mean_width: BinWidth = 1)
   rows.values().sorted_by(row => (row.bin.range, row.bin.mean))
 }
 
+// A row of the table, and the share of a part's life that its swings use up.
+pub data DamageRow { bin: Bin, cycles: Size, half_cycles: Size, damage: F64 }
+
+pub fn DamageRow.total(self) -> F64 {
+  Row { bin: @bin, cycles: @cycles, half_cycles: @half_cycles }.total()
+}
+
+// Returns the rows of `tabulate`, which go by true range and mean, each with its damage.
+pub fn Count.tabulate_damage(
+  self,
+  curve: Curve,
+  range_width: BinWidth = 1,
+  mean_width: BinWidth = 1,
+) -> List<DamageRow> fails ReachesStrength | BeyondCurve {
+  // It fails just as damage does.
+  spec swings = @cycles + @half_cycles()
+  claim succeeds == curve.covers_all(swings)
+  claim if fails ReachesStrength(fault) { curve.names_highest_peak(fault, swings) }
+  claim if fails BeyondCurve(beyond) { curve.names_largest_range(beyond, swings) }
+
+  claim if succeeds {
+    result.map(row => Row { bin: row.bin, cycles: row.cycles, half_cycles: row.half_cycles })
+      == @tabulate(range_width, mean_width)
+  }
+
+  // A row's damage comes from the life of each swing that falls in it.
+  claim if succeeds {
+    every row in result {
+      identical(
+        row.damage,
+        damage_in(row.bin, @cycles, curve, range_width, mean_width)
+          + damage_in(row.bin, @half_cycles(), curve, range_width, mean_width) / 2.0,
+      )
+    }
+  }
+
+  halves = @half_cycles()
+  curve.check_swings(@cycles, halves)
+  of_cycles = damage_by_bin(@cycles, curve, range_width, mean_width)
+  of_halves = damage_by_bin(halves, curve, range_width, mean_width)
+  @tabulate(range_width, mean_width).map(row => DamageRow {
+    bin: row.bin,
+    cycles: row.cycles,
+    half_cycles: row.half_cycles,
+    damage: (of_cycles.get(row.bin) else 0.0) + (of_halves.get(row.bin) else 0.0) / 2.0,
+  })
+}
+
+// Counts each swing as a whole cycle, and leaves out the bins that have none.
+fn damage_by_bin(
+  swings: [Cycle],
+  curve: Curve,
+  range_width: BinWidth,
+  mean_width: BinWidth,
+) -> Map<Bin, F64> fails ReachesStrength | BeyondCurve {
+  proved require curve.covers_all(swings)
+  claim succeeds and every bin: Bin {
+    identical(result.get(bin) else 0.0, damage_in(bin, swings, curve, range_width, mean_width))
+  }
+
+  var damages = Map<Bin, F64>()
+  for at, swing in swings {
+    invariant every bin: Bin {
+      identical(
+        damages.get(bin) else 0.0,
+        damage_in(bin, swings[..at], curve, range_width, mean_width),
+      )
+    }
+
+    damage = 1.0 / curve.swing_life(swing)
+    damages.get_or_insert(bin_of(swing, range_width, mean_width), 0.0) += damage
+  }
+
+  damages
+}
+
 fn bin_of(cycle: Cycle, range_width: BinWidth, mean_width: BinWidth) -> Bin {
   claim every bin: Bin {
     falls_in(cycle, bin, range_width, mean_width) == (bin == result)

@@ -268,6 +268,20 @@ pub spec fn damage_below(limit: Int, swings: [Cycle], curve: Curve) -> F64 {
   if alike == 0 { smaller } else { smaller + F64(alike) / curve.life_at(limit - 1) }
 }
 
+// Miner's rule for the swings that fall in a bin, added up in their order.
+pub spec fn damage_in(
+  bin: Bin,
+  swings: [Cycle],
+  curve: Curve,
+  range_width: BinWidth,
+  mean_width: BinWidth,
+) -> F64 {
+  last = swings.last() else return 0.0
+  earlier = damage_in(bin, swings[..swings.size - 1], curve, range_width, mean_width)
+  if not falls_in(last, bin, range_width, mean_width) { return earlier }
+  earlier + 1.0 / curve.life_at(curve.corrected_size(last))
+}
+
 // The share of a total damage that these cycles do, added up in their order.
 pub spec fn share_of(cycles: [Cycle], curve: Curve, total: F64) -> F64 {
   last = cycles.last() else return 0.0

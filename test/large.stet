@@ -77,11 +77,11 @@ fn try_shape(shape: Shape, size: Size) {
 
   strength = max(history.max() else 0, 0) + 1
   for correction in [Correction.uncorrected, :goodman(strength), :swt] {
-    try_correction(history, counted, correction)
+    try_correction(history, counted, correction, width)
   }
 }
 
-fn try_correction(history: [Int], counted: Count, correction: Correction) {
+fn try_correction(history: [Int], counted: Count, correction: Correction, width: Int) {
   points = [CurvePoint { range: 1, life: 1 << 62 }, CurvePoint { range: 1 << 40, life: 1 }]
 
   // A corrected range can be twice the highest peak.
@@ -91,9 +91,15 @@ fn try_correction(history: [Int], counted: Count, correction: Correction) {
   damage = counted.damage(curve)
   report.add(" damage {lap(edit since)}")
 
+  rows = counted.tabulate_damage(curve, width, width)
+  report.add(", table {lap(edit since)}")
+
   short = counted.shorten(curve)
   Console.print("{report}, shorten {lap(edit since)} ms")
 
+  var in_rows = 0.0
+  for row in rows { in_rows += row.damage }
+  check(in_rows.is_near(damage, 1e-9 * damage), "the table of damage")
   recount = rainflow.count(short.history)
   check(levels(recount.cycles) == levels(short.kept.cycles), "the recounted cycles")
   check(levels(recount.half_cycles()) == levels(counted.half_cycles()), "the recounted leftovers")

@@ -1,5 +1,5 @@
-import rainflow { Bin, BinWidth, Count, Cycle, Row, count }
-import ./model { astm_history }
+import rainflow { BeyondCurve, Bin, BinWidth, Count, Cycle, ReachesStrength, Row, count }
+import ./model { Sketch, astm_history, road, steel }
 
 fn cells(rows: [Row]) -> List<(Int, Int, F64)> {
   rows.map(row => (Int(row.bin.range), Int(row.bin.mean), row.total()))
@@ -46,5 +46,56 @@ test "each swing is in its own row, and in no other" (
     expect row.cycles
       == counted.cycles.count(cycle => is_in(cycle, row.bin, range_width, mean_width))
     expect row.half_cycles == halves.count(half => is_in(half, row.bin, range_width, mean_width))
+  }
+}
+
+test "the table of damage goes by true range and mean, with each swing's corrected damage" {
+  rows = count(road).tabulate_damage(steel(:goodman(500)), range_width: 500, mean_width: 500)
+  expect rows.map(row => (Int(row.bin.range), Int(row.bin.mean), row.cycles, row.half_cycles))
+    == [(0, -500, 1, 0), (0, 0, 1, 0), (500, 0, 0, 1)]
+  expect rows.map(row => row.total()) == [1.0, 1.0, 0.5]
+  expect rows[0].damage.to_fixed(9) == "0.000003375"
+  expect rows[1].damage.to_fixed(8) == "0.00003726"
+  expect rows[2].damage.to_fixed(8) == "0.00035846"
+}
+
+test "the table of damage fails as damage does" {
+  expect count([-900, 520, 0, 510]).tabulate_damage(steel(:goodman(500))) fails ReachesStrength {
+    peak: 520,
+    strength: 500,
+  }
+
+  expect count([-100, 700, -90, 800]).tabulate_damage(steel(:swt)) fails BeyondCurve {
+    range: 1200,
+    curve_end: 1000,
+  }
+
+  expect count([600]).tabulate_damage(steel(:goodman(500))).is_empty()
+}
+
+type Narrow = Int where 1 <= it <= 150
+
+test "each row has its own swings' damage, and they add up to the total" (
+  history: List<i8>,
+  sketch: Sketch,
+  range_width: Narrow,
+  mean_width: Narrow,
+) {
+  counted = count(history.map(sample => Int(sample)))
+  for chart in sketch.chart(40).with_each_correction(128) {
+    rows = counted.tabulate_damage(chart.curve(), range_width, mean_width)
+    expect rows.map(row => Row { bin: row.bin, cycles: row.cycles, half_cycles: row.half_cycles })
+      == counted.tabulate(range_width, mean_width)
+
+    var total = 0.0
+    for row in rows {
+      cycles = counted.cycles.filter(cycle => is_in(cycle, row.bin, range_width, mean_width))
+      halves = counted.half_cycles().filter(half => is_in(half, row.bin, range_width, mean_width))
+      expected = chart.damage(Count { cycles }) + chart.damage(Count { cycles: halves }) / 2.0
+      expect row.damage.is_near(expected, 1e-12 * expected)
+      total += row.damage
+    }
+
+    expect total.is_near(counted.damage(chart.curve()), 1e-12 * total)
   }
 }
