@@ -26,6 +26,12 @@ pub fn Curve.corrected_range(self, swing: Cycle) -> u64 fails ReachesStrength {
 
   claim if succeeds { result == @corrected_size(swing) }
 
+  // Whatever the formulas say, a swing around zero is as the curve's points describe it, and a
+  // steady pull never makes one look gentler.
+  spec twice_mean = swing.start.value + swing.turn.value
+  claim if succeeds and twice_mean == 0 { result == size_of(swing) }
+  claim if succeeds and twice_mean > 0 { result >= size_of(swing) }
+
   if @correction is :goodman(strength) and swing.peak() >= strength {
     fail ReachesStrength { peak: swing.peak(), strength }
   }
@@ -36,8 +42,9 @@ pub fn Curve.corrected_range(self, swing: Cycle) -> u64 fails ReachesStrength {
 // The number of cycles of this swing that a part lasts for, which is the life at its corrected
 // range.
 pub fn Curve.swing_life(self, swing: Cycle) -> F64 fails ReachesStrength | BeyondCurve {
-  claim (fails ReachesStrength(_)) == @is_broken_by(swing)
   claim succeeds == @covers(swing)
+  claim if fails ReachesStrength(fault) { @names_highest_peak(fault, [swing]) }
+  claim if fails BeyondCurve(beyond) { @names_largest_range(beyond, [swing]) }
   claim if succeeds { identical(result, @life_at(@corrected_size(swing))) }
 
   @life(@corrected_range(swing))

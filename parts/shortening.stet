@@ -107,17 +107,18 @@ pub fn Count.shorten(self, curve: Curve, max_loss: Share = 0.01) -> Shortened
 
   total = @damage(curve)
   var dropped = curve.in_dropping_order(@cycles)
-  spec by_size = dropped
+  spec queue = dropped
 
   (size, loss) = affordable(dropped, curve, @largest_swing(), total, max_loss)
   kept = in_order(dropped.split_off(size), @leftovers)
-  proof smaller_ones_do_less_damage(curve, dropped, kept.cycles)
-  proof any_smallest_is_next(by_size, size, kept.cycles, curve, total)
+  proof earlier_ones_do_less_damage(curve, dropped, kept.cycles)
+  proof inner_ones_go_first(curve, dropped, kept.cycles)
+  proof any_first_is_next(queue, size, kept.cycles, curve, total)
 
   points = kept.turning_points()
   history = points.map(point => point.value)
   recount = count(history)
-  proof recounting_finds_what_was_kept(self, curve, dropped, kept, points, recount)
+  proof recounting_finds_what_was_kept(self, dropped, kept, points, recount)
   if at_own_positions(recount, points) != kept { fail NotOneHistory {} }
   Shortened { history, kept, dropped, loss }
 }

@@ -1,10 +1,15 @@
-// Why dropping the smallest cycles leaves the others paired as they were.
+// Why dropping the least cycles leaves the others paired as they were.
 //
-// A cycle is larger than any that's nested in it. So a smallest one is two neighboring turning
-// points, and the very next point closes it. Going straight to that point closes all the same other
-// cycles. The next smallest cycle can then go in the same way, and so on.
+// A cycle that's nested in another is lesser: it's smaller, and its peak is no higher. So a least
+// one, which has none lesser, is two neighboring turning points, and the very next point closes it.
+// Going straight to that point closes all the same other cycles. The next least cycle can then go
+// in the same way, and so on.
 
 part of rainflow
+
+spec fn is_lesser(a: Cycle, b: Cycle) -> Bool {
+  size_of(a) < size_of(b) and peak_of(a) <= peak_of(b)
+}
 
 spec fn pairing_of(points: [Point]) -> Pairing { after_points([], points, :close) }
 
@@ -58,14 +63,13 @@ proof fn one_more_turn(points: [Point], point: Point) {
   pairing_keeps_heading(points, point.value)
 }
 
-// Of the cycles that one point closes, the first is the smallest. All are smaller than the swing
-// that then leads to that point.
+// Of the cycles that one point closes, the first is lesser than the others.
 proof fn closing_goes_outward(open: [Point], point: Point) {
   require has_nothing_to_close(open)
 
   spec after = closing(open, point.value, :close)
   claim every cycle in after.closed[min(1, after.closed.size)..] {
-    size_of(after.closed[0]) < size_of(cycle)
+    is_lesser(after.closed[0], cycle)
   }
 
   claim if after.closed.size > 0 {
@@ -80,28 +84,30 @@ proof fn closing_goes_outward(open: [Point], point: Point) {
   }
 }
 
-// If a cycle's turn closed other cycles, they're nested in it, and one is smaller.
-proof fn nested_is_smaller(open: [Point], turn: Point, value: Int) {
+// If a cycle's turn closed other cycles, they're nested in it, and one is lesser.
+proof fn nested_is_lesser(open: [Point], turn: Point, value: Int) {
   require has_nothing_to_close(open), closes_last_pair(open, turn.value, :close)
 
   spec after = closing(open, turn.value, :close)
   claim if closes_last_pair(after.open + [turn], value, :close) {
-    any cycle in after.closed { size_of(cycle) < gap(after.open[after.open.size - 1], turn) }
+    any cycle in after.closed {
+      is_lesser(cycle, Cycle { start: after.open[after.open.size - 1], turn })
+    }
   }
 
   decreases open.size
 
   rest = open[..open.size - 2]
-  if closes_last_pair(rest, turn.value, :close) { nested_is_smaller(rest, turn, value) }
+  if closes_last_pair(rest, turn.value, :close) { nested_is_lesser(rest, turn, value) }
 }
 
-spec fn is_smallest(cycle: Cycle, cycles: [Cycle]) -> Bool {
-  cycles.has(cycle) and every other in cycles { size_of(cycle) <= size_of(other) }
+spec fn is_least(cycle: Cycle, cycles: [Cycle]) -> Bool {
+  cycles.has(cycle) and every other in cycles { not is_lesser(other, cycle) }
 }
 
-// If a point closes a smallest cycle, that's the two points before it.
-proof fn smallest_closes_at_once(points: [Point], point: Point, cycle: Cycle) {
-  require zigzags(points + [point]), is_smallest(cycle, pairing_of(points + [point]).closed)
+// If a point closes a least cycle, that's the two points before it.
+proof fn least_closes_at_once(points: [Point], point: Point, cycle: Cycle) {
+  require zigzags(points + [point]), is_least(cycle, pairing_of(points + [point]).closed)
   require not pairing_of(points).closed.has(cycle)
 
   spec at_start = pairing_of(points[..max(points.size - 1, 0)])
@@ -123,7 +129,7 @@ proof fn smallest_closes_at_once(points: [Point], point: Point, cycle: Cycle) {
   prove points == front + [cycle.turn]
   one_more_turn(front, cycle.turn)
   if closes_last_pair(at_start.open, cycle.turn.value, :close) {
-    nested_is_smaller(at_start.open, cycle.turn, point.value)
+    nested_is_lesser(at_start.open, cycle.turn, point.value)
   }
 
   prove not closes_last_pair(at_start.open, cycle.turn.value, :close)
@@ -174,7 +180,7 @@ proof fn dropping_keeps_order(points: [Point], cycle: Cycle) {
 }
 
 proof fn dropping_one_cycle(points: [Point], cycle: Cycle) {
-  require zigzags(points), is_smallest(cycle, pairing_of(points).closed)
+  require zigzags(points), is_least(cycle, pairing_of(points).closed)
 
   spec rest = without_cycle(points, cycle)
   claim zigzags(rest) and differs_by(pairing_of(points), pairing_of(rest), [cycle])
@@ -186,7 +192,7 @@ proof fn dropping_one_cycle(points: [Point], cycle: Cycle) {
     pairing_keeps_heading(front, point.value)
     pairing_keeps_heading(shorter, point.value)
   } else {
-    smallest_closes_at_once(front, point, cycle)
+    least_closes_at_once(front, point, cycle)
     before = front[..front.size - 2]
     skipping_last_cycle(before, cycle, point)
   }
@@ -237,13 +243,13 @@ proof fn pairing_keeps_points(points: [Point]) {
   }
 }
 
-// `rest` is what's left of the turning points when the smallest cycles have been dropped.
+// `rest` is what's left of the turning points when the least cycles have been dropped.
 proof fn dropping_cycles(points: [Point], dropped: [Cycle], kept: [Cycle], rest: [Point]) {
   require zigzags(points), is_in_order(points)
   require is_permutation(dropped + kept, pairing_of(points).closed)
-  require dropped.sorted((a, b) => size_of(a) < size_of(b))
+  require dropped.sorted((a, b) => is_lesser(a, b))
   require every a in dropped {
-    every b in kept { size_of(a) <= size_of(b) }
+    every b in kept { not is_lesser(b, a) }
   }
 
   require is_permutation(rest, pairing_of(points).open + points_of(kept))

@@ -67,21 +67,20 @@ proof fn counting_values(points: [Point], cycles: [Cycle], leftovers: [Point], s
   permutation_sorted(sorted, back, (a, b) => a.start.at < b.start.at)
 }
 
-// If a whole history's count loses its smallest cycles, the points that are left recount to the
-// rest.
+// If a whole history's count loses some cycles, and none before a lesser one, the points that are
+// left recount to the rest.
 proof fn recounting_finds_what_was_kept(
   counted: Count,
-  curve: Curve,
   dropped: [Cycle],
   kept: Count,
   points: [Point],
   recount: Count,
 ) {
   require kept.leftovers == counted.leftovers, is_permutation(dropped + kept.cycles, counted.cycles)
-  require dropped.sorted((a, b) => size_of(a) < size_of(b))
+  require dropped.sorted((a, b) => is_lesser(a, b))
   require kept.cycles.sorted((a, b) => a.start.at < b.start.at)
   require every a in dropped {
-    every b in kept.cycles { size_of(a) <= size_of(b) }
+    every b in kept.cycles { not is_lesser(b, a) }
   }
 
   require points.size <= 1 << 56, points.sorted((a, b) => a.at < b.at)

@@ -21,33 +21,35 @@ proof fn lives_fall_as_floats(curve: Curve, at: Int) {
 }
 
 // Unless two ranges are on one slope, there's a point or a level stretch between their lives.
-proof fn smaller_ones_do_less_damage(curve: Curve, smaller: [Cycle], larger: [Cycle]) {
-  claim every a in smaller {
-    every b in larger {
-      if size_of(a) <= size_of(b) <= curve.end() and curve.has_int_lives() {
-        curve.life(a.range()) >= curve.life(b.range()) or curve.is_one_slope(size_of(a), size_of(b))
-      }
-    }
+proof fn lives_fall(curve: Curve, less: Int, more: Int) {
+  claim if 0 <= less <= more <= curve.end() and curve.has_int_lives() {
+    curve.life_at(less) >= curve.life_at(more) or curve.is_one_slope(less, more)
   }
 }
 
-// All the smallest of the kept cycles cost the same as the one that would have gone next.
-proof fn any_smallest_is_next(
-  by_size: [Cycle],
-  size: Int,
-  kept: [Cycle],
-  curve: Curve,
-  total: F64,
-) {
-  require 0 <= size <= by_size.size, is_permutation(kept, by_size[size..])
-  require by_size.sorted((a, b) => size_of(a) < size_of(b))
+proof fn earlier_ones_do_less_damage(curve: Curve, earlier: [Cycle], later: [Cycle]) {
+  claim every a in earlier {
+    every b in later {
+      if not curve.goes_before(b, a) and curve.covers(b) and curve.has_int_lives() {
+        curve.lasts_as_long(a, b)
+      }
+    }
+  } by {
+    lives_fall(curve, curve.corrected_size(a), curve.corrected_size(b))
+  }
+}
+
+// The kept cycles that tie for first place cost the same as the one that would have gone next.
+proof fn any_first_is_next(queue: [Cycle], size: Int, kept: [Cycle], curve: Curve, total: F64) {
+  require 0 <= size <= queue.size, is_permutation(kept, queue[size..])
+  require queue.sorted((a, b) => curve.goes_before(a, b))
   claim every next in kept {
-    if every other in kept { size_of(next) <= size_of(other) } {
-      size < by_size.size
-        and size_of(next) == size_of(by_size[size])
+    if every other in kept { not curve.goes_before(other, next) } {
+      size < queue.size
+        and size_of(next) == size_of(queue[size])
         and identical(
-          share_of(by_size[..size] + [next], curve, total),
-          share_of(by_size[..size + 1], curve, total),
+          share_of(queue[..size] + [next], curve, total),
+          share_of(queue[..size + 1], curve, total),
         )
     }
   }

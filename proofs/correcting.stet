@@ -1,0 +1,102 @@
+// Why a swing that's higher or wider never has a smaller corrected range.
+//
+// Either correction can be written in terms of the peak and the range, and grows with both. Raising
+// a swing or widening it lowers neither.
+
+part of rainflow
+
+proof fn root_up_grows(less: Int, more: Int) {
+  require less <= more
+  claim root_up(less) <= root_up(more)
+  decreases more - less
+
+  if less < more { root_up_grows(less, more - 1) }
+}
+
+proof fn swt_grows(a: Cycle, b: Cycle) {
+  require peak_of(a) <= peak_of(b), size_of(a) <= size_of(b)
+  claim swt_size(a) <= swt_size(b)
+
+  if peak_of(a) > 0 {
+    product_grows(2 * peak_of(a), size_of(a), 2 * peak_of(b), size_of(b))
+    root_up_grows(2 * peak_of(a) * size_of(a), 2 * peak_of(b) * size_of(b))
+  }
+}
+
+// With a margin of 2 * (strength - peak), Goodman's range is the least that's no smaller than the
+// true one, or than 2 * strength * range / (margin + range).
+spec fn is_enough(corrected: Int, range: Int, peak: Int, strength: Int) -> Bool {
+  corrected >= range and corrected * (2 * (strength - peak) + range) >= 2 * strength * range
+}
+
+proof fn goodman_is_least(swing: Cycle, strength: Int, other: Int) {
+  require peak_of(swing) < strength, strength >= 1
+  claim is_enough(goodman_size(swing, strength), size_of(swing), peak_of(swing), strength)
+  claim if is_enough(other, size_of(swing), peak_of(swing), strength) {
+    goodman_size(swing, strength) <= other
+  }
+}
+
+proof fn enough_for_less(corrected: Int, a: Cycle, b: Cycle, strength: Int) {
+  require peak_of(a) <= peak_of(b) < strength, size_of(a) <= size_of(b), strength >= 1
+  require is_enough(corrected, size_of(b), peak_of(b), strength)
+  claim is_enough(corrected, size_of(a), peak_of(a), strength)
+
+  mul_monotonic(strength - peak_of(b), strength - peak_of(a), corrected)
+  if corrected <= 2 * strength {
+    mul_monotonic(size_of(a), size_of(b), 2 * strength - corrected)
+  } else {
+    mul_monotonic(2 * strength, corrected, size_of(a))
+    mul_nonnegative(strength - peak_of(a), corrected)
+  }
+}
+
+proof fn correction_grows(curve: Curve, a: Cycle, b: Cycle) {
+  claim if peak_of(a) <= peak_of(b) and size_of(a) <= size_of(b) and not curve.is_broken_by(b) {
+    curve.corrected_size(a) <= curve.corrected_size(b)
+  }
+
+  if peak_of(a) <= peak_of(b) and size_of(a) <= size_of(b) and not curve.is_broken_by(b) {
+    swt_grows(a, b)
+    if curve.correction is :goodman(strength) {
+      goodman_is_least(b, strength, 0)
+      enough_for_less(goodman_size(b, strength), a, b, strength)
+      goodman_is_least(a, strength, goodman_size(b, strength))
+    }
+  }
+}
+
+// So shortening's order never puts a cycle before one that could be nested in it.
+proof fn inner_ones_go_first(curve: Curve, dropped: [Cycle], kept: [Cycle]) {
+  require curve.covers_all(dropped), dropped.sorted((a, b) => curve.goes_before(a, b))
+  require every a in dropped {
+    every b in kept { not curve.goes_before(b, a) }
+  }
+
+  claim dropped.sorted((a, b) => is_lesser(a, b))
+  claim every a in dropped {
+    every b in kept { not is_lesser(b, a) }
+  } by {
+    correction_grows(curve, b, a)
+  }
+
+  prove every i in 0..dropped.size {
+    every j in 0..i { not is_lesser(dropped[i], dropped[j]) }
+  } by {
+    correction_grows(curve, dropped[i], dropped[j])
+  }
+}
+
+// This law makes the real calls. If the curve gives a life for a swing that was raised, widened at
+// either end or both, it gives one for the original, which is no shorter.
+pub proof fn higher_or_wider_does_no_less_damage(curve: Curve, original: Cycle, changed: Cycle) {
+  require peak_of(original) <= peak_of(changed), size_of(original) <= size_of(changed)
+  claim if curve.corrected_range(changed) returns range { curve.corrected_range(original) <= range }
+  claim if curve.swing_life(changed) returns life and curve.has_int_lives() {
+    curve.swing_life(original) >= life
+      or curve.is_one_slope(curve.corrected_size(original), curve.corrected_size(changed))
+  }
+
+  correction_grows(curve, original, changed)
+  lives_fall(curve, curve.corrected_size(original), curve.corrected_size(changed))
+}
