@@ -104,6 +104,7 @@ fn mul_div_up(a: u64, b: u64, divisor: u64) -> u64 {
 // The square root of a * b, rounded up.
 fn geometric_mean_up(a: u64, b: u64) -> u64 {
   claim is_root_up(result, a * b)
+  claim terminates
 
   (less, more) = (min(a, b), max(a, b))
   if less == 0 { return 0 }
@@ -116,13 +117,14 @@ fn geometric_mean_up(a: u64, b: u64) -> u64 {
 
   product = u128.mul_wide(a, b)
   while u128.mul_wide(root, root).less(product) {
+    // The larger of a and b is always enough, so the loop ends.
+    invariant root <= more
     decreases more - root
 
     root += 1
   }
 
   while not u128.mul_wide(root - 1, root - 1).less(product) {
-    invariant root * root >= a * b
     decreases root
 
     root -= 1

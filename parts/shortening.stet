@@ -176,6 +176,7 @@ fn affordable(
 
   var loss = 0.0
   for at, cycle in cycles {
+    // The loss so far is that of the cycles before this one.
     invariant identical(loss, share_of(cycles[..at], curve, total)) and loss <= max_loss
 
     if cycle.range() >= largest_swing { return (at, loss) }

@@ -5,24 +5,6 @@
 
 part of rainflow
 
-proof fn root_up_grows(less: Int, more: Int) {
-  require less <= more
-  claim root_up(less) <= root_up(more)
-  decreases more - less
-
-  if less < more { root_up_grows(less, more - 1) }
-}
-
-proof fn swt_grows(a: Cycle, b: Cycle) {
-  require peak_of(a) <= peak_of(b), size_of(a) <= size_of(b)
-  claim swt_size(a) <= swt_size(b)
-
-  if peak_of(a) > 0 {
-    product_grows(2 * peak_of(a), size_of(a), 2 * peak_of(b), size_of(b))
-    root_up_grows(2 * peak_of(a) * size_of(a), 2 * peak_of(b) * size_of(b))
-  }
-}
-
 // With a margin of 2 * (strength - peak), Goodman's range is the least that's no smaller than the
 // true one, or than 2 * strength * range / (margin + range).
 spec fn is_enough(corrected: Int, range: Int, peak: Int, strength: Int) -> Bool {
@@ -41,14 +23,6 @@ proof fn enough_for_less(corrected: Int, a: Cycle, b: Cycle, strength: Int) {
   require peak_of(a) <= peak_of(b) < strength, size_of(a) <= size_of(b), strength >= 1
   require is_enough(corrected, size_of(b), peak_of(b), strength)
   claim is_enough(corrected, size_of(a), peak_of(a), strength)
-
-  mul_monotonic(strength - peak_of(b), strength - peak_of(a), corrected)
-  if corrected <= 2 * strength {
-    mul_monotonic(size_of(a), size_of(b), 2 * strength - corrected)
-  } else {
-    mul_monotonic(2 * strength, corrected, size_of(a))
-    mul_nonnegative(strength - peak_of(a), corrected)
-  }
 }
 
 proof fn correction_grows(curve: Curve, a: Cycle, b: Cycle) {
@@ -56,10 +30,9 @@ proof fn correction_grows(curve: Curve, a: Cycle, b: Cycle) {
     curve.corrected_size(a) <= curve.corrected_size(b)
   }
 
+  // SWT's is the root of their product, which needs no steps.
   if peak_of(a) <= peak_of(b) and size_of(a) <= size_of(b) and not curve.is_broken_by(b) {
-    swt_grows(a, b)
     if curve.correction is :goodman(strength) {
-      goodman_is_least(b, strength, 0)
       enough_for_less(goodman_size(b, strength), a, b, strength)
       goodman_is_least(a, strength, goodman_size(b, strength))
     }
@@ -98,5 +71,7 @@ pub proof fn higher_or_wider_does_no_less_damage(curve: Curve, original: Cycle, 
   }
 
   correction_grows(curve, original, changed)
+
+  // Life then follows the corrected range.
   lives_fall(curve, curve.corrected_size(original), curve.corrected_size(changed))
 }

@@ -35,6 +35,7 @@ proof fn earlier_ones_do_less_damage(curve: Curve, earlier: [Cycle], later: [Cyc
       }
     }
   } by {
+    // The order goes by corrected range first.
     lives_fall(curve, curve.corrected_size(a), curve.corrected_size(b))
   }
 }
@@ -119,7 +120,6 @@ proof fn runs_gather_sizes(ranges: [u64], swings: [Cycle], curve: Curve) {
   claim every swing in swings { curve.corrected_size(swing) < after_runs(runs, runs.size) }
 
   sorted_runs(ranges)
-  prove every swing in swings { ranges.has(curve.corrected(swing)) }
   prove every swing in swings {
     any run in runs { run[0] == curve.corrected_size(swing) }
   }

@@ -2,7 +2,7 @@
 // took. An argument sets the number of samples.
 
 import parallel
-import rainflow { Correction, Count, Counter, Curve, CurvePoint, Cycle }
+import rainflow { BinWidth, Correction, Count, Counter, Curve, CurvePoint, Cycle }
 import random
 
 type Shape =
@@ -81,7 +81,7 @@ fn try_shape(shape: Shape, size: Size) {
   }
 }
 
-fn try_correction(history: [Int], counted: Count, correction: Correction, width: Int) {
+fn try_correction(history: [Int], counted: Count, correction: Correction, width: BinWidth) {
   points = [CurvePoint { range: 1, life: 1 << 62 }, CurvePoint { range: 1 << 40, life: 1 }]
 
   // A corrected range can be twice the highest peak.
