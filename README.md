@@ -30,13 +30,49 @@ demo/main.stet does the same with a longer recording. Build it with `stet build 
 |-|-|
 | `turning_points(history)` | The first sample, each peak and valley, and the last sample, with their positions. |
 | `count(history)` | A `Count` of the closed `cycles`, in the order that they start, and the `leftovers`. |
-| `Curve(points, small_swings)` | Life against range, in straight lines on log-log axes. The first line is extended to smaller swings, unless you pass `:harmless` for a fatigue limit. It fails if life rises with range. |
+| `Curve(points, small_swings, correction)` | Life against range, in straight lines on log-log axes. The first line is extended to smaller swings, unless you pass `:harmless` for a fatigue limit. It fails if life rises with range. It has no correction for the mean unless you pass one. |
+| `curve.life(range)` | The life of a swing around zero, whatever the correction. |
+| `curve.corrected_range(swing)`, `curve.swing_life(swing)` | The corrected range of one cycle or half cycle, and the life at that range. |
 | `counted.half_cycles()` | The swings between the leftovers. The table and the damage count each as half a cycle. |
 | `counted.tabulate(range_width, mean_width)` | A row for each bin that has a swing in it. |
-| `counted.damage(curve)` | The share of the part's life that's used up, by Miner's rule. It fails if a swing is beyond the curve's last point. |
+| `counted.damage(curve)` | The share of the part's life that's used up, by Miner's rule. It fails if a swing's corrected range is beyond the curve's last point, or if its peak reaches Goodman's strength. |
+| `counted.tabulate_damage(curve, range_width, mean_width)` | The rows of `tabulate`, each with the `damage` of its own swings. It fails as `damage` does. |
 | `counted.shorten(curve, max_loss)` | A shorter `history`, the cycles that were `kept` and `dropped`, and the `loss`, which is at most 0.01 of the damage by default. It fails as `damage` does, and with `NotOneHistory` if you built a `Count` whose points don't make its swings. |
 
-**A range is from valley to peak.** If your curve gives amplitudes, double them. Damage depends on the range alone, with no correction for the mean. It's the damage of running the history once: if it's repeated, the leftovers close too, and each repeat can do more. Cycles close by the four-point rule, which gives the same totals for each range as ASTM E1049.
+**A range is from valley to peak.** If your curve gives amplitudes, double them. Damage is for running the history once: if it's repeated, the leftovers close too, and each repeat can do more. Cycles close by the four-point rule, which gives the same totals for each range as ASTM E1049.
+
+## Correcting for the mean
+A swing on top of a steady pull wears metal faster than the same swing around zero. A curve's points describe swings around zero, and its correction turns any other swing into a *corrected range*, whose life is read from the curve. With no correction, damage depends on the range alone.
+
+| Correction | Corrected range | When it suits |
+|-|-|-|
+| `:goodman(strength)` | range / (1 − mean / strength) if the mean is above zero, and otherwise the range | You know the material's tensile strength, in the history's units, and want a cautious answer. It gives no credit for compression. |
+| `:swt` (Smith–Watson–Topper) | √(2 × peak × range) if the peak is above zero, and otherwise 0 | You don't know the strength, or want credit for compression. It's a usual choice for aluminum alloys. It calls a swing that never pulls harmless, so avoid it where those do damage, as in welds with locked-in tension. |
+
+```stet
+points = [CurvePoint { range: 10, life: 1_000_000_000 }, CurvePoint { range: 1000, life: 1000 }]
+goodman = Curve(points, correction: :goodman(500))
+swt = Curve(points, correction: :swt)
+
+road = rainflow.count([-400, -200, -350, 400, 300, 450])
+Console.print(road.damage(Curve(points)).to_fixed(6))  // 0.000311
+Console.print(road.damage(goodman).to_fixed(6))  // 0.000399
+Console.print(road.damage(swt).to_fixed(6))  // 0.000358
+
+high = road.cycles[1]  // From 400 to 300
+Console.print("{goodman.corrected_range(high)} or {swt.corrected_range(high)}")  // 334 or 283
+
+for row in road.tabulate_damage(goodman, range_width: 500, mean_width: 500) {
+  // 0+ -500+ 0.000003, then 0+ 0+ 0.000037, then 500+ 0+ 0.000358
+  Console.print("{row.bin.range}+ {row.bin.mean}+ {row.damage.to_fixed(6)}")
+}
+
+Console.print("{road.shorten(goodman).history}")  // [-400, 400, 300, 450]
+```
+
+**Corrected ranges are rounded up to whole numbers, so fine units are best.** In MPa, 2.1 becomes 3, and on this curve does nearly three times its damage. In kPa the rounding hardly shows. Both corrections need zero to mean no load, and a pull to be positive.
+
+The fatigue limit and the curve's end apply to the corrected range, and `BeyondCurve` names the largest one. Under Goodman, a peak at or above the strength would break the part at once. That fails first, with `ReachesStrength`, which names the highest peak. Shortening goes by corrected damage, but its history still holds true samples, and both tables go by true range and mean.
 
 ## Counting in pieces
 A `Counter` takes a history as it arrives, returns each cycle as it closes, and keeps only the leftovers. Here `pieces` is a list of lists of samples.
@@ -57,10 +93,10 @@ Pieces can also be counted apart, in any order or with `parallel.map`, and then 
 counted = rainflow.join(pieces.map(samples => rainflow.count_piece(samples)))
 ```
 
-A sample can be any Int, and a history can have 2^56 of them. Ten million samples of noise take about 0.2 s to count and under a second to shorten. A `Count` takes 16 bytes for each turning point.
+A sample can be any Int, and a history can have 2^56 of them. Ten million samples of noise take about 0.2 s to count and about a second or less to shorten, with any correction. Their table of damage takes about 0.4 s with wide bins, and up to about 5 s if every sample makes a row of its own. A `Count` takes 16 bytes for each turning point.
 
 ## What's proved, and what's tested
-The proofs cover every history and curve, for calls that return.
+The proofs cover every history, curve and correction, for calls that return. Those about corrected damage take the standard library's 128-bit division on trust.
 
 **Proved of counting**
 - `turning_points` returns each turning point once, in order, and nothing else.
@@ -73,25 +109,28 @@ The proofs cover every history and curve, for calls that return.
 - Each row of the table has just the cycles and half cycles in its bin, and the rows add up to all of them. They're in order, none is empty, and no bin has two.
 
 **Proved of curves and damage**
-- A `Curve` holds just the points that it was given, ends at their largest range, and gives each point's own life there. Below a fatigue limit, life is infinite.
-- A curve is refused just when it lacks two different points, has a range or life of 0, gives one range two lives, or has life rising with range. The refusal names a fault that's really there.
-- `damage` counts each cycle once and each half cycle as a half, over the life that the curve gives for its range.
-- `damage` and `shorten` fail with `BeyondCurve` just when a swing is beyond the curve.
+- A `Curve` holds just the points and the correction that it was given, ends at their largest range, and gives each point's own life there. Below a fatigue limit, life is infinite.
+- A curve is refused just when it lacks two different points, has a range or life of 0, gives one range two lives, has life rising with range, or has a strength below 1. The refusal names a fault that's really there.
+- A corrected range is exactly its formula's, rounded up, and `swing_life` is the curve's life there. A swing around zero keeps its range, and one with a mean above zero never gets a smaller one.
+- Raising a swing, or widening it at either end, never lowers its corrected range. Nor does it lengthen its life, leaving out two corrected ranges that are both inside one sloping line or both on the extension to small swings, and any curve with a life of 2^63 or more.
+- `damage` counts each cycle once and each half cycle as a half, over the life that the curve gives for its corrected range.
+- The table of damage has just the rows of `tabulate`. Each row's damage is that of the swings in its bin, by their own lives, as floats add it up.
+- `damage`, `tabulate_damage` and `shorten` fail with `ReachesStrength` just when a swing's peak reaches Goodman's strength, and name the highest peak. Otherwise they fail with `BeyondCurve` just when a corrected range is beyond the curve, and name the largest.
 
 **Proved of shortening**
 - `shorten` either keeps or drops each cycle. Its history is the kept cycles' points and all the leftovers, in order.
 - Counting that history finds just the kept cycles and the leftovers, made of the same points and in the same order. That's checked on every call, which fails with `NotOneHistory` otherwise. The check is proved to pass for the count of a whole history, with its cycles in any order.
-- It never drops a cycle while it keeps a smaller one. If the cycles are in `count`'s order, it never drops one while it keeps an earlier one of the same size.
-- It never drops a cycle while it keeps a less damaging one, across any knee, level stretch or fatigue limit. This leaves out two cycles that are both inside one sloping line or both on the extension to small swings, and any curve with a life of 2^63 or more.
+- It drops and lists cycles in order of corrected range and then of true range, and keeps none that should have gone sooner. If the cycles are in `count`'s order, the earliest of those that tie goes first.
+- It never drops a cycle while it keeps a less damaging one, across any knee, level stretch or fatigue limit. This leaves out two cycles whose corrected ranges are both inside one sloping line or both on the extension to small swings, and any curve with a life of 2^63 or more.
 - Its `loss` is the dropped cycles' share of the damage, as floats add it up, and is at most `max_loss`. It stops only where the next cycle would lose more than that, or is as large as the largest swing.
-- It drops nothing as large as the largest swing, and the highest and lowest levels stay.
+- It drops nothing whose true range is as large as the largest swing, and the highest and lowest levels stay.
 
 **Only tested**
 - Which swing makes the cycle where equal ones overlap, and that the totals are ASTM E1049's. The tests compare whole counts with a slow model, on every short history of a few levels and on generated ones, and with the standard's method and example.
 - That life follows a straight line between two points and on the extension, and the order of damage in the cases left out above. The tests use curves with knees, level stretches and fatigue limits, and known power laws with points at any spacing. They allow for rounding.
-- That rounding in the damage and the `loss` is small, and the values of `mean()` and `total()`.
+- That rounding in the damage and the `loss` is small, that the rows' damages add up to the total, that damage can be added up piece by piece, and the values of `mean()` and `total()`.
 - That a new `Counter` can carry on from an old one's leftovers, and that saved turning points shorten as the whole history would.
 
 **Checked at run time:** a bin width below 1, a `max_loss` outside 0 to 1, or more than 2^56 samples panics.
 
-test/large.stet runs long histories of awkward shapes through every call.
+test/large.stet runs long histories of awkward shapes through counting, both tables, damage and shortening, with each correction.
