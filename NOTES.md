@@ -1,7 +1,10 @@
 # Notes
 
 ## Open questions
-None.
+- What should happen when a history can't be made to fit its size? It may need more loss than was
+  allowed, or the points that always stay may be too many. The ticket doesn't say. For now it's
+  refused, since any answer would break rule 5, 6, 7 or 10. So a size alone still allows only 1% to be
+  lost, and a caller who wants a fit at any cost allows a loss of 1.
 
 ## Rules that must always hold
 1. Each turning point is in exactly one closed cycle or in the leftovers, and nothing else is.
@@ -14,9 +17,11 @@ None.
 6. With any correction, shortening never removes the largest swing.
 7. With any correction, a shortened history has just the cycles that were kept. Dropping some never
    makes new ones. A count that a caller built is refused if it would break this, and the count of a
-   whole history never is.
+   whole history is never refused for that.
 8. Raising a swing to a higher mean, or widening it at either end, never makes it do less damage.
 9. A corrected range is the exact one rounded up, for any samples and any strength.
+10. A test history never has more points than the size that was asked for.
+11. With a size, no cycle is dropped that there was room to keep.
 
 ## Other rules
 **Counting**
@@ -67,7 +72,12 @@ None.
 - The largest swing is the one between the history's highest and lowest samples, whatever the
   correction. Shortening also keeps every closed cycle of that true range, so it can't shorten a
   history whose swings are all alike.
+- A size is the most points that the test history may have. With one, cycles go in the usual order
+  until the history fits, and the rest stay, even if they're harmless.
+- If the history still doesn't fit when no more cycles may go, it's refused. The refusal names the
+  size, and the fewest points that the allowed loss can reach. It comes after any refusal of a swing,
+  and before the check that a count fits together.
 
 **Mistakes**
-- A bin width below 1, a `max_loss` outside 0 to 1, or more than 2^56 samples is the caller's
-  mistake, and panics.
+- A bin width below 1, a `max_loss` outside 0 to 1, a negative size, or more than 2^56 samples is the
+  caller's mistake, and panics. A size may be as large as any Int.
