@@ -4,6 +4,9 @@ part of rainflow
 
 pub type Share = F64 where 0.0 <= it <= 1.0
 
+// Unlike a Size, this may be as large as any Int.
+pub type PointLimit = Int where it >= 0
+
 pub data Shortened {
   // The turning points that were kept, in their original order, to run as a test.
   history: List<Int>,
@@ -25,20 +28,49 @@ NotOneHistory is Shown {
   }
 }
 
+// When no more cycles may go, the history is down to `fewest_points`, which is still over the size.
+// A larger `max_loss` may help, but never removes the leftovers or the largest swing.
+pub data DoesNotFit { size: Int, fewest_points: Int }
+
+DoesNotFit is Shown {
+  fn text(self) -> Text {
+    "the history can only be shortened to a size of {@fewest_points}, and not to {@size}"
+  }
+}
+
 // Drops closed cycles until one more would lose over `max_loss` of the damage. They go in order of
 // corrected range, then of true range, then earliest first. It keeps the leftovers, and any cycle
 // whose true range is as large as the largest swing.
-pub fn Count.shorten(self, curve: Curve, max_loss: Share = 0.01) -> Shortened
-    fails ReachesStrength | BeyondCurve | NotOneHistory {
+//
+// With a `size`, it stops as soon as the history has at most that many points, and fails if it has
+// to stop sooner.
+pub fn Count.shorten(
+  self,
+  curve: Curve,
+  max_loss: Share = 0.01,
+  size: PointLimit? = none,
+) -> Shortened fails ReachesStrength | BeyondCurve | DoesNotFit | NotOneHistory {
   // It fails wherever damage does, and in the same way.
   spec swings = @cycles + @half_cycles()
   claim (fails ReachesStrength(_) or fails BeyondCurve(_)) == not curve.covers_all(swings)
   claim if fails ReachesStrength(fault) { curve.names_highest_peak(fault, swings) }
   claim if fails BeyondCurve(beyond) { curve.names_largest_range(beyond, swings) }
 
+  // Only a size that was asked for can be too small.
+  claim if fails DoesNotFit(misfit) {
+    size is some(room) and misfit.size == room and room < misfit.fewest_points
+  }
+
   // The count of a whole history is refused for nothing else, whatever order its cycles are in.
   claim every whole: List<Int> {
-    if @has_swings_of(whole) { succeeds == curve.covers_all(swings) }
+    if @has_swings_of(whole) {
+      (succeeds or fails DoesNotFit(_)) == curve.covers_all(swings)
+    }
+  }
+
+  // The history fits, and there's no room in it for a cycle that was dropped.
+  claim if succeeds and size is some(room) {
+    result.history.size <= room and (result.dropped.is_empty() or result.history.size + 2 > room)
   }
 
   claim if succeeds {
@@ -86,8 +118,8 @@ pub fn Count.shorten(self, curve: Curve, max_loss: Share = 0.01) -> Shortened
       and result.loss <= max_loss
   }
 
-  // It drops all that it may: the cycle that was next to go would have lost too much.
-  claim if succeeds {
+  // With no size, it drops all that it may: the cycle that was next to go would have lost too much.
+  claim if succeeds and size is none {
     every next in result.kept.cycles {
       if size_of(next) < @largest_swing()
           and every kept in result.kept.cycles { not curve.goes_before(kept, next) } {
@@ -109,11 +141,16 @@ pub fn Count.shorten(self, curve: Curve, max_loss: Share = 0.01) -> Shortened
   var dropped = curve.in_dropping_order(@cycles)
   spec queue = dropped
 
-  (size, loss) = affordable(dropped, curve, @largest_swing(), total, max_loss)
-  kept = in_order(dropped.split_off(size), @leftovers)
+  wanted = if size is some(room) { @cycles_over(room) } else { dropped.size }
+  (going, loss) = affordable(dropped[..wanted], curve, @largest_swing(), total, max_loss)
+  if size is some(room) and @points_after(going) > room {
+    fail DoesNotFit { size: room, fewest_points: @points_after(going) }
+  }
+
+  kept = in_order(dropped.split_off(going), @leftovers)
   proof earlier_ones_do_less_damage(curve, dropped, kept.cycles)
   proof inner_ones_go_first(curve, dropped, kept.cycles)
-  proof any_first_is_next(queue, size, kept.cycles, curve, total)
+  proof any_first_is_next(queue, going, kept.cycles, curve, total)
 
   points = kept.turning_points()
   history = points.map(point => point.value)
@@ -121,6 +158,15 @@ pub fn Count.shorten(self, curve: Curve, max_loss: Share = 0.01) -> Shortened
   proof recounting_finds_what_was_kept(self, dropped, kept, points, recount)
   if at_own_positions(recount, points) != kept { fail NotOneHistory {} }
   Shortened { history, kept, dropped, loss }
+}
+
+// The number of points that are left when this many cycles have gone.
+fn Count.points_after(self, dropped: Size) -> Int { @leftovers.size + 2 * (@cycles.size - dropped) }
+
+// The fewest cycles that have to go for the points to fit, or all of them if that isn't enough.
+fn Count.cycles_over(self, room: PointLimit) -> Size {
+  excess = @points_after(0) - room
+  if excess <= 0 { 0 } else { min(excess.ceil_div(2), @cycles.size) }
 }
 
 // A cycle's corrected range is never less than those of the cycles nested in it, and its true range

@@ -1,0 +1,103 @@
+// Shortening with a size.
+
+import rainflow {
+  BeyondCurve, Correction, Count, DoesNotFit, NotOneHistory, ReachesStrength, Shortened, count,
+}
+import sim
+import tasks
+import ./model { road, steel }
+
+fn fit(
+  history: [Int],
+  size: Int,
+  max_loss: F64 = 0.01,
+  correction: Correction = :uncorrected,
+) -> Shortened {
+  count(history).shorten(steel(correction), max_loss, size)
+}
+
+// Its cycles are of 40, 10, 20 and 200, and it has two leftovers.
+const climb: List<Int> = [0, 100, 60, 200, 190, 300, 280, 400, 200, 450]
+
+test "shortening stops as soon as the history fits" {
+  short = count(climb).shorten(steel(:uncorrected), size: 8)
+  expect short.history == [0, 100, 60, 300, 280, 400, 200, 450]
+  expect model.values(short.dropped) == [(200, 190)]
+  expect short.loss.to_fixed(8) == "0.00001864"
+  expect count(climb).shorten(steel(:uncorrected)).history == [0, 400, 200, 450]
+}
+
+test "a history may end up one point under its size" {
+  short = fit(climb, each(7, 6))
+  expect short.history == [0, 100, 60, 400, 200, 450]
+  expect model.values(short.dropped) == [(200, 190), (300, 280)]
+  expect short.loss.to_fixed(7) == "0.0001678"
+}
+
+test "a larger loss is only used if it's needed" {
+  short = fit(climb, 2, 0.5)
+  expect short.history == [0, 450] and short.loss.to_fixed(4) == "0.1505"
+  expect fit(climb, 8, 0.5) == fit(climb, 8)
+}
+
+test "nothing is dropped if the turning points fit already" {
+  short = fit([0, 50, 100, 100, 90, 150, 200], each(4, 1_000_000, Int.max_value()))
+  expect short.history == [0, 100, 90, 200] and short.dropped.is_empty() and short.loss == 0.0
+  expect fit([], 0).history.is_empty()
+}
+
+test "of equal cycles, only the earliest goes" {
+  expect fit([0, 100, 90, 200, 190, 300, 290, 400], 6).history == [0, 200, 190, 300, 290, 400]
+}
+
+fn fitted_road(correction: Correction) -> (List<Int>, Text) {
+  short = fit(road, 4, 0.5, correction)
+  (short.history, short.loss.to_fixed(6))
+}
+
+test fitted_road {
+  :uncorrected  => ([-400, -200, -350, 450], "0.003211")
+  :goodman(500) => ([-400, 400, 300, 450], "0.008457")
+}
+
+test "a harmless cycle stays if there's room for it" {
+  short = fit([-900, -100, -900, -300, -600, -400, -500, -100], 6, correction: :swt)
+  expect short.history == [-900, -100, -900, -300, -600, -100] and short.loss == 0.0
+}
+
+test "a swing is refused as it is with no size, whether or not the history fits" {
+  size = each(10, 0)
+  expect fit([0, 1200], size) fails BeyondCurve { range: 1200, curve_end: 1000 }
+  expect fit([0, 500], size, correction: :goodman(500)) fails ReachesStrength {
+    peak: 500,
+    strength: 500,
+  }
+}
+
+test "a history isn't made to fit by losing more than was allowed" {
+  expect fit(climb, 3) fails DoesNotFit { size: 3, fewest_points: 4 }
+  expect fit(climb, 9, 0.0) fails DoesNotFit { size: 9, fewest_points: 10 }
+  expect "{DoesNotFit { size: 3, fewest_points: 4 }}"
+    == "the history can only be shortened to a size of 4, and not to 3"
+}
+
+test "a history isn't made to fit by dropping its leftovers or its largest swing" {
+  expect fit([7], 0, 1.0) fails DoesNotFit { size: 0, fewest_points: 1 }
+  expect fit(climb, 1, 1.0) fails DoesNotFit { size: 1, fewest_points: 2 }
+  expect fit([0, 90, 10, 80, 20], 4, 1.0) fails DoesNotFit { size: 4, fewest_points: 5 }
+  expect fit([0, 9, 0, 9, 8, 9, 0], 4, 1.0) fails DoesNotFit { size: 4, fewest_points: 5 }
+}
+
+test "cycles without their leftovers are refused, even if they fit" {
+  counted = Count { cycles: count(climb).cycles }
+  expect counted.shorten(steel(:uncorrected), size: 8) fails NotOneHistory {}
+  expect counted.shorten(steel(:uncorrected), size: 0) fails DoesNotFit {
+    size: 0,
+    fewest_points: 2,
+  }
+}
+
+test "a negative size is the caller's mistake" {
+  sim.allow_panics(1)
+  expect tasks.isolated(() => fit(climb, -1)) fails tasks.StopReport { reason: :panic, .. }
+}
