@@ -5,7 +5,7 @@ import rainflow {
 }
 import sim
 import tasks
-import ./model { road, steel }
+import ./model { Chart, Level, Percent, Sketch, road, steel }
 
 fn fit(
   history: [Int],
@@ -100,4 +100,55 @@ test "cycles without their leftovers are refused, even if they fit" {
 test "a negative size is the caller's mistake" {
   sim.allow_panics(1)
   expect tasks.isolated(() => fit(climb, -1)) fails tasks.StopReport { reason: :panic, .. }
+}
+
+// Tries every size, against taking the model's cycles out of its turning points one at a time.
+fn check_sizes(history: [Int], chart: Chart, max_loss: F64) {
+  (counted, curve, original) = (count(history), chart.curve(), model.count(history))
+  total = chart.damage(original)
+  order = chart.dropping_order(original.cycles)
+  fewest_points = counted.shorten(curve, max_loss).history.size
+
+  var points = model.turning_points(history), gone = 0, lost = 0.0
+  for size in reverse fewest_points..=points.size + 2 {
+    if points.size > size {
+      cycle = order[gone]
+      points.retain(point => point != cycle.start and point != cycle.turn)
+      lost += chart.cost_of(cycle)
+      gone += 1
+    }
+
+    short = counted.shorten(curve, max_loss, size)
+    expect short.history == points.map(point => point.value) and short.history.size <= size
+    expect short.dropped == order[..gone] and short.kept.turning_points() == points
+    expect model.values(model.count(short.history).cycles) == model.values(short.kept.cycles)
+    expect short.history.min() == history.min() and short.history.max() == history.max()
+    expect short.loss <= max_loss
+    expect short.loss.is_near(if total == 0.0 { 0.0 } else { lost / total }, 1e-12)
+  }
+
+  for size in 0..fewest_points {
+    expect counted.shorten(curve, max_loss, size) fails DoesNotFit(misfit)
+      and misfit == DoesNotFit { size, fewest_points }
+  }
+}
+
+test "every size is met or refused, with each correction" (
+  history: List<i8>,
+  sketch: Sketch,
+  percent: Percent,
+) {
+  for chart in sketch.chart(40).with_each_correction(128) {
+    check_sizes(history.map(sample => Int(sample)), chart, F64(percent) / 100.0)
+  }
+}
+
+test "every size is met or refused among ties" (
+  levels: List<Level>,
+  sketch: Sketch,
+  percent: Percent,
+) {
+  for chart in sketch.chart(1).with_each_correction(3) {
+    check_sizes(model.history_of(levels), chart, F64(percent) / 100.0)
+  }
 }

@@ -7,6 +7,8 @@ import rainflow { Correction, Count, Curve, CurvePoint, Cycle, Point, SmallSwing
 // With so few levels, a generated history is full of ties and flat stretches.
 pub type Level = Int where -3 <= it <= 3
 
+pub type Percent = Int where 0 <= it <= 100
+
 pub fn history_of(levels: [Level]) -> List<Int> { levels.map(level => Int(level)) }
 
 // Every history of up to max_size samples from 0..levels.
@@ -154,6 +156,10 @@ pub fn Chart.damage(self, counted: Count) -> F64 {
   }
 
   damage
+}
+
+pub fn Chart.dropping_order(self, cycles: [Cycle]) -> List<Cycle> {
+  cycles.sorted_by(cycle => (corrected_range(cycle, @correction), cycle.range(), cycle.start.at))
 }
 
 pub fn swing(from: Int, to: Int) -> Cycle {

@@ -3,7 +3,7 @@ import rainflow {
   SmallSwings, count,
 }
 import random
-import ./model { Chart, Level, Line, Sketch, Slope, cubic_curve, road, steel }
+import ./model { Chart, Level, Line, Percent, Sketch, Slope, cubic_curve, road, steel }
 
 fn shortened(history: [Int], max_loss: F64) -> List<Int> {
   count(history).shorten(cubic_curve(), max_loss).history
@@ -77,8 +77,6 @@ fn check_shortening(history: [Int], max_loss: F64) {
   }
 }
 
-type Percent = Int where 0 <= it <= 100
-
 test "shortening keeps its rules" (history: List<i8>, percent: Percent) {
   check_shortening(history.map(sample => Int(sample)), F64(percent) / 100.0)
 }
@@ -114,11 +112,7 @@ fn check_loss(history: [Int], chart: Chart, max_loss: F64) {
   expect short.dropped.all(cycle => cycle.range() < largest)
   expect short.history.min() == history.min() and short.history.max() == history.max()
 
-  order = original.cycles.sorted_by(cycle => {
-    (model.corrected_range(cycle, chart.correction), cycle.range(), cycle.start.at)
-  })
-
-  expect short.dropped == order[..short.dropped.size]
+  expect short.dropped == chart.dropping_order(original.cycles)[..short.dropped.size]
   costs = short.dropped.map(cycle => chart.cost_of(cycle))
   for cycle in short.kept.cycles {
     cost = chart.cost_of(cycle)
