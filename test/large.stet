@@ -95,7 +95,12 @@ fn try_correction(history: [Int], counted: Count, correction: Correction, width:
   report.add(", table {lap(edit since)}")
 
   short = counted.shorten(curve)
-  Console.print("{report}, shorten {lap(edit since)} ms")
+  report.add(", shorten {lap(edit since)}")
+
+  // The rig has room for half of what that dropped.
+  size = short.history.size + short.dropped.size
+  fitted = counted.shorten(curve, size: size)
+  Console.print("{report}, fit {lap(edit since)} ms")
 
   var in_rows = 0.0
   for row in rows { in_rows += row.damage }
@@ -109,6 +114,9 @@ fn try_correction(history: [Int], counted: Count, correction: Correction, width:
     short.history.max() == history.max() and short.history.min() == history.min(),
     "the extremes",
   )
+
+  check(size - 1 <= fitted.history.size <= size, "the fitted size")
+  check(fitted.dropped == short.dropped[..fitted.dropped.size], "the fitted order")
 }
 
 fn main() {
