@@ -56,9 +56,14 @@ pub fn Count.shorten(
   claim if fails ReachesStrength(fault) { curve.names_highest_peak(fault, swings) }
   claim if fails BeyondCurve(beyond) { curve.names_largest_range(beyond, swings) }
 
-  // Only a size that was asked for can be too small.
-  claim if fails DoesNotFit(misfit) {
-    size is some(room) and misfit.size == room and room < misfit.fewest_points
+  // A size is refused just when it's below that of the history that comes with no size.
+  claim if curve.covers_all(swings) {
+    queue = curve.in_dropping_order(@cycles)
+    fewest = @leftovers.size
+      + 2 * (@cycles.size - most_to_go(queue, curve, @largest_swing(), @damage(curve), max_loss))
+    (if succeeds and size is none { result.history.size == fewest })
+      and (fails DoesNotFit(_)) == (size is some(room) and room < fewest)
+      and if fails DoesNotFit(misfit) { size == misfit.size and misfit.fewest_points == fewest }
   }
 
   // The count of a whole history is refused for nothing else, whatever order its cycles are in.
@@ -143,6 +148,7 @@ pub fn Count.shorten(
 
   wanted = if size is some(room) { @cycles_over(room) } else { dropped.size }
   (going, loss) = affordable(dropped[..wanted], curve, @largest_swing(), total, max_loss)
+  proof front_goes_alike(queue, wanted, curve, @largest_swing(), total, max_loss)
   if size is some(room) and @points_after(going) > room {
     fail DoesNotFit { size: room, fewest_points: @points_after(going) }
   }
@@ -150,10 +156,23 @@ pub fn Count.shorten(
   kept = in_order(dropped.split_off(going), @leftovers)
   proof earlier_ones_do_less_damage(curve, dropped, kept.cycles)
   proof inner_ones_go_first(curve, dropped, kept.cycles)
+  prove curve.covers_all(kept.cycles)
+  prove every a in dropped {
+    every b in kept.cycles { not curve.goes_before(b, a) }
+  }
+
+  prove if curve.has_int_lives() {
+    every a in dropped {
+      every b in kept.cycles { curve.lasts_as_long(a, b) }
+    }
+  }
+
   proof any_first_is_next(queue, going, kept.cycles, curve, total)
 
   points = kept.turning_points()
   history = points.map(point => point.value)
+  prove every point in @leftovers { points.has(point) }
+  prove every point in @leftovers { history.has(point.value) }
   recount = count(history)
   proof recounting_finds_what_was_kept(self, dropped, kept, points, recount)
   if at_own_positions(recount, points) != kept { fail NotOneHistory {} }
@@ -165,6 +184,10 @@ fn Count.points_after(self, dropped: Size) -> Int { @leftovers.size + 2 * (@cycl
 
 // The fewest cycles that have to go for the points to fit, or all of them if that isn't enough.
 fn Count.cycles_over(self, room: PointLimit) -> Size {
+  claim result <= @cycles.size
+  claim result == @cycles.size or @points_after(result) <= room
+  claim result == 0 or @points_after(result) + 2 > room
+
   excess = @points_after(0) - room
   if excess <= 0 { 0 } else { min(excess.ceil_div(2), @cycles.size) }
 }
@@ -209,6 +232,10 @@ fn affordable(
 ) -> (Size, F64) fails ReachesStrength | BeyondCurve {
   claim if curve.covers_all(cycles) { succeeds }
   claim if succeeds {
+    result.0 == most_to_go(cycles, curve, largest_swing, total, max_loss)
+  }
+
+  claim if succeeds {
     result.0 <= cycles.size and every i in 0..result.0 { size_of(cycles[i]) < largest_swing }
   }
 
@@ -224,7 +251,9 @@ fn affordable(
   for at, cycle in cycles {
     // The loss so far is that of the cycles before this one.
     invariant identical(loss, share_of(cycles[..at], curve, total)) and loss <= max_loss
+    invariant most_to_go(cycles[..at], curve, largest_swing, total, max_loss) == at
 
+    proof front_goes_alike(cycles, at + 1, curve, largest_swing, total, max_loss)
     if cycle.range() >= largest_swing { return (at, loss) }
 
     // If no swing does any damage, then none of it can be lost.

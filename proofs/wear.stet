@@ -56,6 +56,24 @@ proof fn any_first_is_next(queue: [Cycle], size: Int, kept: [Cycle], curve: Curv
   }
 }
 
+// Whether a cycle may go doesn't depend on those behind it.
+proof fn front_goes_alike(
+  queue: [Cycle],
+  size: Int,
+  curve: Curve,
+  largest_swing: Int,
+  total: F64,
+  max_loss: F64,
+) {
+  require 0 <= size <= queue.size
+  claim most_to_go(queue[..size], curve, largest_swing, total, max_loss)
+    == min(size, most_to_go(queue, curve, largest_swing, total, max_loss))
+
+  if size < queue.size {
+    front_goes_alike(queue[..queue.size - 1], size, curve, largest_swing, total, max_loss)
+  }
+}
+
 // The smallest size that's above those of the first few runs.
 spec fn after_runs(runs: [List<u64>], done: Int) -> Int {
   if 0 < done <= runs.size and runs[done - 1].size > 0 { runs[done - 1][0] + 1 } else { 0 }
