@@ -37,7 +37,7 @@ demo/main.stet does the same with a longer recording. Build it with `stet build 
 | `counted.tabulate(range_width, mean_width)` | A row for each bin that has a swing in it. |
 | `counted.damage(curve)` | The share of the part's life that's used up, by Miner's rule. It fails if a swing's corrected range is beyond the curve's last point, or if its peak reaches Goodman's strength. |
 | `counted.tabulate_damage(curve, range_width, mean_width)` | The rows of `tabulate`, each with the `damage` of its own swings. It fails as `damage` does. |
-| `counted.shorten(curve, max_loss)` | A shorter `history`, the cycles that were `kept` and `dropped`, and the `loss`, which is at most 0.01 of the damage by default. It fails as `damage` does, and with `NotOneHistory` if you built a `Count` whose points don't make its swings. |
+| `counted.shorten(curve, max_loss, size)` | A shorter `history`, the cycles that were `kept` and `dropped`, and the `loss`, which is at most 0.01 of the damage by default. With a `size`, it stops as soon as the history has at most that many points. It fails as `damage` does, with `DoesNotFit` if it can't get down to the size, and with `NotOneHistory` if you built a `Count` whose points don't make its swings. |
 
 **A range is from valley to peak.** If your curve gives amplitudes, double them. Damage is for running the history once: if it's repeated, the leftovers close too, and each repeat can do more. Cycles close by the four-point rule, which gives the same totals for each range as ASTM E1049.
 
@@ -74,6 +74,28 @@ Console.print("{road.shorten(goodman).history}")  // [-400, 400, 300, 450]
 
 The fatigue limit and the curve's end apply to the corrected range, and `BeyondCurve` names the largest one. Under Goodman, a peak at or above the strength would break the part at once. That fails first, with `ReachesStrength`, which names the highest peak. Shortening goes by corrected damage, but its history still holds true samples, and both tables go by true range and mean.
 
+## Fitting a history to a rig
+Give `shorten` a `size`, which is the most points that the rig has room for. Cycles go in the usual order until the history fits, and no more go after that, even harmless ones. A cycle is two points, so the history may end up one point under the size.
+
+```stet
+curve = Curve([CurvePoint { range: 10, life: 1_000_000_000 }, CurvePoint { range: 1000, life: 1000 }])
+counted = rainflow.count([0, 100, 60, 200, 190, 300, 280, 400, 200, 450])
+
+short = counted.shorten(curve, size: 8)
+Console.print("{short.history}")  // [0, 100, 60, 300, 280, 400, 200, 450]
+Console.print(short.loss.to_fixed(8))  // 0.00001864
+
+// Two points are too few to keep 99% of the damage.
+_ = counted.shorten(curve, size: 2) catch rainflow.DoesNotFit(misfit) {
+  Console.print("It needs {misfit.fewest_points} points.")  // It needs 4 points.
+}
+
+tight = counted.shorten(curve, max_loss: 0.5, size: 2)
+Console.print("{tight.history} loses {tight.loss.to_fixed(4)}")  // [0, 450] loses 0.1505
+```
+
+**`max_loss` still applies, and is still 0.01 by default.** If the history can't fit within that, the call fails with `DoesNotFit`, which names the `fewest_points` that it could reach. To fit whatever it costs, pass `max_loss: 1.0` and read the `loss`. That only fails to fit if there's no room for the leftovers and the cycles as large as the largest swing, which always stay.
+
 ## Counting in pieces
 A `Counter` takes a history as it arrives, returns each cycle as it closes, and keeps only the leftovers. Here `pieces` is a list of lists of samples.
 
@@ -93,7 +115,7 @@ Pieces can also be counted apart, in any order or with `parallel.map`, and then 
 counted = rainflow.join(pieces.map(samples => rainflow.count_piece(samples)))
 ```
 
-A sample can be any Int, and a history can have 2^56 of them. Ten million samples of noise take about 0.2 s to count and about a second or less to shorten, with any correction. Their table of damage takes about 0.4 s with wide bins, and up to about 5 s if every sample makes a row of its own. A `Count` takes 16 bytes for each turning point.
+A sample can be any Int, and a history can have 2^56 of them. Ten million samples of noise take about 0.2 s to count and about a second or less to shorten, with any correction or size. Their table of damage takes about 0.4 s with wide bins, and up to about 5 s if every sample makes a row of its own. A `Count` takes 16 bytes for each turning point.
 
 ## What's proved, and what's tested
 The proofs cover every history, curve and correction, for calls that return. Those about corrected damage take the standard library's 128-bit division on trust.
@@ -122,15 +144,18 @@ The proofs cover every history, curve and correction, for calls that return. Tho
 - Counting that history finds just the kept cycles and the leftovers, made of the same points and in the same order. That's checked on every call, which fails with `NotOneHistory` otherwise. The check is proved to pass for the count of a whole history, with its cycles in any order.
 - It drops and lists cycles in order of corrected range and then of true range, and keeps none that should have gone sooner. If the cycles are in `count`'s order, the earliest of those that tie goes first.
 - It never drops a cycle while it keeps a less damaging one, across any knee, level stretch or fatigue limit. This leaves out two cycles whose corrected ranges are both inside one sloping line or both on the extension to small swings, and any curve with a life of 2^63 or more.
-- Its `loss` is the dropped cycles' share of the damage, as floats add it up, and is at most `max_loss`. It stops only where the next cycle would lose more than that, or is as large as the largest swing.
+- Its `loss` is the dropped cycles' share of the damage, as floats add it up, and is at most `max_loss`. With no size, it stops only where the next cycle would lose more than that, or is as large as the largest swing.
 - It drops nothing whose true range is as large as the largest swing, and the highest and lowest levels stay.
+- With a size, the history never has more points than that. If any cycle was dropped, there's no room for two more points.
+- It fails with `DoesNotFit` just when no swing is refused and the size is below the number of points that it keeps with no size and the same `max_loss`. The failure names both numbers.
 
 **Only tested**
 - Which swing makes the cycle where equal ones overlap, and that the totals are ASTM E1049's. The tests compare whole counts with a slow model, on every short history of a few levels and on generated ones, and with the standard's method and example.
 - That life follows a straight line between two points and on the extension, and the order of damage in the cases left out above. The tests use curves with knees, level stretches and fatigue limits, and known power laws with points at any spacing. They allow for rounding.
 - That rounding in the damage and the `loss` is small, that the rows' damages add up to the total, that damage can be added up piece by piece, and the values of `mean()` and `total()`.
+- That a `max_loss` of 1 lets every cycle go that's smaller than the largest swing.
 - That a new `Counter` can carry on from an old one's leftovers, and that saved turning points shorten as the whole history would.
 
-**Checked at run time:** a bin width below 1, a `max_loss` outside 0 to 1, or more than 2^56 samples panics.
+**Checked at run time:** a bin width below 1, a `max_loss` outside 0 to 1, a negative size, or more than 2^56 samples panics.
 
-test/large.stet runs long histories of awkward shapes through counting, both tables, damage and shortening, with each correction.
+test/large.stet runs long histories of awkward shapes through counting, both tables, damage and shortening, with each correction, and with and without a size.
