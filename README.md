@@ -118,42 +118,45 @@ counted = rainflow.join(pieces.map(samples => rainflow.count_piece(samples)))
 A sample can be any Int, and a history can have 2^56 of them. Ten million samples of noise take about 0.2 s to count and about a second or less to shorten, with any correction or size. Their table of damage takes about 0.4 s with wide bins, and up to about 5 s if every sample makes a row of its own. A `Count` takes 16 bytes for each turning point.
 
 ## What's proved, and what's tested
-The proofs cover every history, curve and correction, for calls that return. Those about corrected damage take the standard library's 128-bit division on trust.
+The proofs cover every history, curve and correction, for calls that return. They take some parts of Stet's own libraries on trust, such as 128-bit division.
+
+**The life that's read from a sloping line of the curve is only tested.** So the rules about damage are proved for whatever lives the curve gives. That a larger corrected range never lasts longer is proved across knees, level stretches and fatigue limits, if the curve's lives are below 2^63. It's only tested for two ranges inside one sloping line, or on its extension to small swings. On a curve of two points, that's most pairs of swings.
 
 **Proved of counting**
 - `turning_points` returns each turning point once, in order, and nothing else.
 - `count` puts each turning point in exactly one closed cycle or in the leftovers, and uses no other sample.
-- Each cycle is really closed. The history comes to its start from the level of its turn or beyond. It then goes to the turn and comes back to the level of the start, and stays between the two until it's back.
-- Two cycles are apart, or one starts and ends on the other's way out or way back. No leftover is inside a cycle.
-- It misses no cycle: no swing between leftovers has one at least as large on each side.
+- Each cycle is really closed: the history goes from its `start` to its `turn` and back to the level of its start, without passing either on the way. The swing that leads to its start is at least as large as the cycle.
+- Cycles never cross: two are either apart, or one is nested in the other. No leftover is inside a cycle.
+- No cycle is missed: no swing between leftovers has one at least as large on each side.
 - The history's highest and lowest levels are among the leftovers, and `largest_swing()` is the distance between them.
-- Wherever a history is cut, `join` returns just what `count` does, with the same positions and in the same order. A `Counter` gives the same cycles and leftovers too.
+- Wherever a history is cut, `join` returns just what `count` does, with the same positions and in the same order. A `Counter` gives the same cycles and leftovers too, though its cycles come in the order that they close.
 - Each row of the table has just the cycles and half cycles in its bin, and the rows add up to all of them. They're in order, none is empty, and no bin has two.
 
 **Proved of curves and damage**
 - A `Curve` holds just the points and the correction that it was given, ends at their largest range, and gives each point's own life there. Below a fatigue limit, life is infinite.
 - A curve is refused just when it lacks two different points, has a range or life of 0, gives one range two lives, has life rising with range, or has a strength below 1. The refusal names a fault that's really there.
-- A corrected range is exactly its formula's, rounded up, and `swing_life` is the curve's life there. A swing around zero keeps its range, and one with a mean above zero never gets a smaller one.
-- Raising a swing, or widening it at either end, never lowers its corrected range. Nor does it lengthen its life, leaving out two corrected ranges that are both inside one sloping line or both on the extension to small swings, and any curve with a life of 2^63 or more.
-- `damage` counts each cycle once and each half cycle as a half, over the life that the curve gives for its corrected range.
-- The table of damage has just the rows of `tabulate`. Each row's damage is that of the swings in its bin, by their own lives, as floats add it up.
+- A corrected range is exactly its formula's, rounded up. It's the true range if the mean is zero, and is at least that if the mean is above zero. `swing_life` is the curve's life at the corrected range.
+- Raising a swing, or widening it at either end, never lowers its corrected range. So it never lengthens its life, though on one sloping line that's only tested.
+- `damage` adds up 1 / life for each cycle, and half of that for each half cycle, with the life at its corrected range.
+- The table of damage has just the rows of `tabulate`. Each row's damage is the same sum, over the swings in its bin.
 - `damage`, `tabulate_damage` and `shorten` fail with `ReachesStrength` just when a swing's peak reaches Goodman's strength, and name the highest peak. Otherwise they fail with `BeyondCurve` just when a corrected range is beyond the curve, and name the largest.
 
 **Proved of shortening**
 - `shorten` either keeps or drops each cycle. Its history is the kept cycles' points and all the leftovers, in order.
-- Counting that history finds just the kept cycles and the leftovers, made of the same points and in the same order. That's checked on every call, which fails with `NotOneHistory` otherwise. The check is proved to pass for the count of a whole history, with its cycles in any order.
+- Counting that history again finds just the kept cycles and the leftovers. That's proved for the count of a whole history, with its cycles in any order. For any other `Count` it's checked on every call, which fails with `NotOneHistory` if it isn't so.
 - It drops and lists cycles in order of corrected range and then of true range, and keeps none that should have gone sooner. If the cycles are in `count`'s order, the earliest of those that tie goes first.
-- It never drops a cycle while it keeps a less damaging one, across any knee, level stretch or fatigue limit. This leaves out two cycles whose corrected ranges are both inside one sloping line or both on the extension to small swings, and any curve with a life of 2^63 or more.
-- Its `loss` is the dropped cycles' share of the damage, as floats add it up, and is at most `max_loss`. With no size, it stops only where the next cycle would lose more than that, or is as large as the largest swing.
+- So it never drops a cycle while it keeps a less damaging one, though on one sloping line that's only tested.
+- Its `loss` is the dropped cycles' share of the damage, and is at most `max_loss`. With no size, it stops only where the next cycle would take the loss over that, or is as large as the largest swing.
 - It drops nothing whose true range is as large as the largest swing, and the highest and lowest levels stay.
 - With a size, the history never has more points than that. If any cycle was dropped, there's no room for two more points.
-- It fails with `DoesNotFit` just when no swing is refused and the size is below the number of points that it keeps with no size and the same `max_loss`. The failure names both numbers.
+- Unless a swing is refused, it fails with `DoesNotFit` just when the same call with no size would keep more points than the size. The failure names both numbers.
 
 **Only tested**
 - Which swing makes the cycle where equal ones overlap, and that the totals are ASTM E1049's. The tests compare whole counts with a slow model, on every short history of a few levels and on generated ones, and with the standard's method and example.
-- That life follows a straight line between two points and on the extension, and the order of damage in the cases left out above. The tests use curves with knees, level stretches and fatigue limits, and known power laws with points at any spacing. They allow for rounding.
-- That rounding in the damage and the `loss` is small, that the rows' damages add up to the total, that damage can be added up piece by piece, and the values of `mean()` and `total()`.
-- That a `max_loss` of 1 lets every cycle go that's smaller than the largest swing.
+- That life follows a straight line on log-log axes, between two points and on the extension, and falls along it. The tests use curves with knees, level stretches and fatigue limits, and known power laws with points at any spacing. They allow for rounding.
+- That rounding is small. The damage and the `loss` are proved as floats add them up, so a loss of exactly `max_loss` may round up and be refused.
+- That the rows' damages add up to the total, that damage can be added up piece by piece, and the values of `mean()` and `total()`.
+- That a `max_loss` of 1 lets every cycle go that's smaller than the largest swing. REVIEWS.md has a history of 149 million cycles where it doesn't.
 - That a new `Counter` can carry on from an old one's leftovers, and that saved turning points shorten as the whole history would.
 
 **Checked at run time:** a bin width below 1, a `max_loss` outside 0 to 1, a negative size, or more than 2^56 samples panics.
