@@ -22,6 +22,7 @@
 9. A corrected range is the exact one rounded up, for any samples and any strength.
 10. A test history never has more points than the size that was asked for.
 11. With a size, no cycle is dropped that there was room to keep.
+12. Under Goodman, no damage is given for a history that has reached the strength.
 
 ## Other rules
 **Counting**
@@ -49,13 +50,14 @@
   corrected range can still be asked for. For one that's too small, the curve's first line is
   extended, unless the caller says that such swings are harmless.
 - Under Goodman, whatever needs the corrected range of a swing whose peak is at or above the strength
-  is refused, whatever its mean. Valleys have no limit, and a lone sample isn't a swing.
+  is refused, whatever its mean. Damage, its table and shortening refuse any sample that high, even a
+  lone or steady one. Valleys have no limit.
 
 **Damage**
 - Each swing between two leftovers counts as half a cycle, as in ASTM E1049.
 - Damage is for one run of a history. If it's repeated, its leftovers close into whole cycles, so
   multiplying by the number of repeats can understate the wear.
-- A refusal names the highest peak, or if none reaches the strength, the largest corrected range.
+- A refusal names the highest sample, or if none reaches the strength, the largest corrected range.
   It's of the swings in that call, so damage that's added up piece by piece may be refused for a
   lesser swing than the whole history would be.
 - The table of damage has the plain table's rows, by true range and mean, even those that are

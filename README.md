@@ -35,7 +35,7 @@ demo/main.stet does the same with a longer recording. Build it with `stet build 
 | `curve.corrected_range(swing)`, `curve.swing_life(swing)` | The corrected range of one cycle or half cycle, and the life at that range. |
 | `counted.half_cycles()` | The swings between the leftovers. The table and the damage count each as half a cycle. |
 | `counted.tabulate(range_width, mean_width)` | A row for each bin that has a swing in it. |
-| `counted.damage(curve)` | The share of the part's life that's used up, by Miner's rule. It fails if a swing's corrected range is beyond the curve's last point, or if its peak reaches Goodman's strength. |
+| `counted.damage(curve)` | The share of the part's life that's used up, by Miner's rule. It fails if a swing's corrected range is beyond the curve's last point, or if any sample reaches Goodman's strength. |
 | `counted.tabulate_damage(curve, range_width, mean_width)` | The rows of `tabulate`, each with the `damage` of its own swings. It fails as `damage` does. |
 | `counted.shorten(curve, max_loss, size)` | A shorter `history`, the cycles that were `kept` and `dropped`, and the `loss`, which is at most 0.01 of the damage by default. With a `size`, it stops as soon as the history has at most that many points. It fails as `damage` does, with `DoesNotFit` if it can't get down to the size, and with `NotOneHistory` if you built a `Count` whose points don't make its swings. |
 
@@ -72,7 +72,7 @@ Console.print("{road.shorten(goodman).history}")  // [-400, 400, 300, 450]
 
 **Corrected ranges are rounded up to whole numbers, so fine units are best.** In MPa, 2.1 becomes 3, and on this curve does nearly three times its damage. In kPa the rounding hardly shows. Both corrections need zero to mean no load, and a pull to be positive.
 
-The fatigue limit and the curve's end apply to the corrected range, and `BeyondCurve` names the largest one. Under Goodman, a peak at or above the strength would break the part at once. That fails first, with `ReachesStrength`, which names the highest peak. Shortening goes by corrected damage, but its history still holds true samples, and both tables go by true range and mean.
+The fatigue limit and the curve's end apply to the corrected range, and `BeyondCurve` names the largest one. Under Goodman, a sample at or above the strength would break the part at once, even if the load never moves. That fails first, with `ReachesStrength`, whose `peak` is the highest sample. Shortening goes by corrected damage, but its history still holds true samples, and both tables go by true range and mean.
 
 ## Fitting a history to a rig
 Give `shorten` a `size`, which is the most points that the rig has room for. Cycles go in the usual order until the history fits, and no more go after that, even harmless ones. A cycle is two points, so the history may end up one point under the size.
@@ -139,7 +139,7 @@ The proofs cover every history, curve and correction, for calls that return. The
 - Raising a swing, or widening it at either end, never lowers its corrected range. So it never lengthens its life, though on one sloping line that's only tested.
 - `damage` adds up 1 / life for each cycle, and half of that for each half cycle, with the life at its corrected range.
 - The table of damage has just the rows of `tabulate`. Each row's damage is the same sum, over the swings in its bin.
-- `damage`, `tabulate_damage` and `shorten` fail with `ReachesStrength` just when a swing's peak reaches Goodman's strength, and name the highest peak. Otherwise they fail with `BeyondCurve` just when a corrected range is beyond the curve, and name the largest.
+- `damage`, `tabulate_damage` and `shorten` fail with `ReachesStrength` just when a sample of the history reaches Goodman's strength, and name the highest. For a `Count` that you built, that's a point of its cycles or leftovers. Otherwise they fail with `BeyondCurve` just when a corrected range is beyond the curve, and name the largest.
 
 **Proved of shortening**
 - `shorten` either keeps or drops each cycle. Its history is the kept cycles' points and all the leftovers, in order.

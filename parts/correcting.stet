@@ -7,7 +7,7 @@ part of rainflow
 // Topper's takes nothing.
 pub type Correction = uncorrected | goodman(Int) | swt
 
-// Under Goodman's correction, a swing reached the strength, and would break the part at once.
+// Under Goodman's correction, a sample reached the strength, and would break the part at once.
 pub data ReachesStrength { peak: Int, strength: Int }
 
 ReachesStrength is Shown {

@@ -51,7 +51,7 @@ pub fn Count.shorten(
   size: PointLimit? = none,
 ) -> Shortened fails ReachesStrength | BeyondCurve | DoesNotFit | NotOneHistory {
   // It fails wherever damage does, and in the same way.
-  spec swings = @cycles + @half_cycles()
+  spec swings = @cycles + @half_cycles() + held(@leftovers)
   claim (fails ReachesStrength(_) or fails BeyondCurve(_)) == not curve.covers_all(swings)
   claim if fails ReachesStrength(fault) { curve.names_highest_peak(fault, swings) }
   claim if fails BeyondCurve(beyond) { curve.names_largest_range(beyond, swings) }

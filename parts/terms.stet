@@ -190,6 +190,12 @@ pub spec fn Curve.life_at(self, size: Int) -> F64 {
 
 pub spec fn peak_of(swing: Cycle) -> Int { max(swing.start.value, swing.turn.value) }
 
+// A load that's held at each point, as a swing of no range. That does no damage, but its peak can
+// still break the part.
+pub spec fn held(points: [Point]) -> [Cycle] {
+  points.map(point => Cycle { start: point, turn: point })
+}
+
 pub spec fn Curve.is_broken_by(self, swing: Cycle) -> Bool {
   @correction is :goodman(strength) and peak_of(swing) >= strength
 }

@@ -159,7 +159,7 @@ fn log_ratio(a: u64, b: u64) -> F64 {
 // cycle uses 1 / the life at its corrected range, and each half cycle half of that. The order of
 // the cycles makes no difference, even to the rounding.
 pub fn Count.damage(self, curve: Curve) -> F64 fails ReachesStrength | BeyondCurve {
-  spec swings = @cycles + @half_cycles()
+  spec swings = @cycles + @half_cycles() + held(@leftovers)
   claim succeeds == curve.covers_all(swings)
 
   // Each cycle counts once, and each half cycle half as much.
@@ -177,32 +177,39 @@ pub fn Count.damage(self, curve: Curve) -> F64 fails ReachesStrength | BeyondCur
   claim if fails BeyondCurve(beyond) { curve.names_largest_range(beyond, swings) }
 
   halves = @half_cycles()
-  curve.check_swings(@cycles, halves)
+  curve.check_count(self, halves)
   curve.damage_of(@cycles) + curve.damage_of(halves) / 2.0
 }
 
-// Fails for the worst of these swings, unless the curve gives a life for them all.
-inline fn Curve.check_swings(self, cycles: [Cycle], halves: [Cycle])
+// Fails for the count's highest point if that breaks the part, and otherwise for its worst swing,
+// unless the curve gives a life for them all.
+inline fn Curve.check_count(self, counted: Count, halves: [Cycle])
     fails ReachesStrength | BeyondCurve {
-  claim succeeds == @covers_all(cycles + halves)
-  claim if fails ReachesStrength(fault) { @names_highest_peak(fault, cycles + halves) }
-  claim if fails BeyondCurve(beyond) { @names_largest_range(beyond, cycles + halves) }
+  proved require halves == counted.half_cycles()
+
+  spec swings = counted.cycles + halves + held(counted.leftovers)
+  claim succeeds == @covers_all(swings)
+  claim if fails ReachesStrength(fault) { @names_highest_peak(fault, swings) }
+  claim if fails BeyondCurve(beyond) { @names_largest_range(beyond, swings) }
 
   if @correction is :goodman(strength) {
-    peak = max(highest_peak(cycles), highest_peak(halves))
+    peak = counted.highest_level()
     if peak >= strength { fail ReachesStrength { peak, strength } }
   }
 
-  _ = @life(max(@largest_corrected(cycles), @largest_corrected(halves)))
+  _ = @life(max(@largest_corrected(counted.cycles), @largest_corrected(halves)))
 }
 
-// It's 0 if no peak is above that, and so is below any strength.
-fn highest_peak(swings: [Cycle]) -> Int {
+// It's 0 if no point is above that, and so is below any strength. It reads the leftovers and not
+// the half cycles, since a history that never moves has none of those.
+fn Count.highest_level(self) -> Int {
+  spec swings = @cycles + held(@leftovers)
   claim every swing in swings { peak_of(swing) <= result }
   claim result == 0 or any swing in swings { peak_of(swing) == result }
 
   var highest = 0
-  for swing in swings { highest = max(highest, swing.peak()) }
+  for cycle in @cycles { highest = max(highest, cycle.peak()) }
+  for point in @leftovers { highest = max(highest, point.value) }
   highest
 }
 

@@ -126,8 +126,7 @@ test damage {
   [-1500, 100], :swt         => "0.00009066"
 }
 
-test "a lone sample does no damage however high it is, and nor does compression under SWT" {
-  expect count([600]).damage(steel(:goodman(500))) == 0.0
+test "compression does no damage under SWT" {
   expect count([-900, -100, -900, -300, -600, -400, -500, -100]).damage(steel(:swt)) == 0.0
 }
 

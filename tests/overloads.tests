@@ -16,6 +16,7 @@ fn check_refused(history: [Int], peak: Int) {
 test "a steady overload is refused, even if it's a lone sample" {
   check_refused([600, 601, 600], 601)
   check_refused([600, 600, 600], 600)
+  check_refused([600], 600)
   check_refused([500], 500)
 }
 

@@ -70,7 +70,7 @@ test "the table of damage fails as damage does" {
     curve_end: 1000,
   }
 
-  expect count([600]).tabulate_damage(steel(:goodman(500))).is_empty()
+  expect count([499]).tabulate_damage(steel(:goodman(500))).is_empty()
 }
 
 type Narrow = Int where 1 <= it <= 150
