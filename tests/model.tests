@@ -2,7 +2,7 @@
 // types.
 
 import big
-import rainflow { Correction, Count, Curve, CurvePoint, Cycle, Point, SmallSwings }
+import rainflow { BeyondCurve, Correction, Count, Curve, CurvePoint, Cycle, Point, ReachesStrength, SmallSwings }
 
 // With so few levels, a generated history is full of ties and flat stretches.
 pub type Level = Int where -3 <= it <= 3
@@ -156,6 +156,26 @@ pub fn Chart.damage(self, counted: Count) -> F64 {
   }
 
   damage
+}
+
+pub type Answer = damage(F64) | broken(ReachesStrength) | beyond(BeyondCurve)
+
+// The damage of a whole history, or why it's refused.
+pub fn Chart.answer(self, history: [Int]) -> Answer {
+  if @correction is :goodman(strength) and history.max() is some(peak) and peak >= strength {
+    return :broken(ReachesStrength { peak, strength })
+  }
+
+  counted = count(history)
+  var swings = copy counted.cycles
+  for i in 1..counted.leftovers.size {
+    swings.push(Cycle { start: counted.leftovers[i - 1], turn: counted.leftovers[i] })
+  }
+
+  range = u64(swings.map(cycle => corrected_range(cycle, @correction)).max() else 0)
+  curve_end = @points[@points.size - 1].range
+  if range > curve_end { return :beyond(BeyondCurve { range, curve_end }) }
+  :damage(@damage(counted))
 }
 
 pub fn Chart.dropping_order(self, cycles: [Cycle]) -> List<Cycle> {
