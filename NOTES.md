@@ -22,7 +22,8 @@
 9. A corrected range is the exact one rounded up, for any samples and any strength.
 10. A test history never has more points than the size that was asked for.
 11. With a size, no cycle is dropped that there was room to keep.
-12. Under Goodman, no damage is given for a history that has reached the strength.
+12. Under Goodman, no damage is given for a history that has reached the strength, whether it's counted
+    whole or watched piece by piece.
 
 ## Other rules
 **Counting**
@@ -58,8 +59,8 @@
 - Damage is for one run of a history. If it's repeated, its leftovers close into whole cycles, so
   multiplying by the number of repeats can understate the wear.
 - A refusal names the highest sample, or if none reaches the strength, the largest corrected range.
-  It's of the swings in that call, so damage that's added up piece by piece may be refused for a
-  lesser swing than the whole history would be.
+  It's of the count in that call, which for a monitor is the whole history so far.
+- A monitor takes samples even after it has been refused. Only asking for its damage fails.
 - The table of damage has the plain table's rows, by true range and mean, even those that are
   harmless. A row's damage comes from each swing's own life. It fails just as damage does.
 
@@ -81,5 +82,6 @@
   and before the check that a count fits together.
 
 **Mistakes**
-- A bin width below 1, a `max_loss` outside 0 to 1, a negative size, or more than 2^56 samples is the
-  caller's mistake, and panics. A size may be as large as any Int.
+- A bin width below 1, a `max_loss` outside 0 to 1, a negative size, a negative or NaN
+  `closed_damage`, or more than 2^56 samples is the caller's mistake, and panics.
+  A size may be as large as any Int.

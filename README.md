@@ -97,19 +97,35 @@ Console.print("{tight.history} loses {tight.loss.to_fixed(4)}")  // [0, 450] los
 **`max_loss` still applies, and is still 0.01 by default.** If the history can't fit within that, the call fails with `DoesNotFit`, which names the `fewest_points` that it could reach. To fit whatever it costs, pass `max_loss: 1.0` and read the `loss`. That only fails to fit if there's no room for the leftovers and the cycles as large as the largest swing, which always stay.
 
 ## Counting in pieces
-A `Counter` takes a history as it arrives, returns each cycle as it closes, and keeps only the leftovers. Here `pieces` is a list of lists of samples.
+A `Counter` takes a history as it arrives. Its `add` returns each cycle as it closes, and it keeps only the `leftovers`. A `Monitor` is a counter with a curve, and gives the *damage so far* whenever you ask.
 
 ```stet
-var counter = rainflow.Counter(), damage = 0.0
-for samples in pieces { damage += rainflow.Count { cycles: counter.add(samples) }.damage(curve) }
-damage += rainflow.Count { leftovers: counter.leftovers }.damage(curve)
+fn main() {
+  points = [CurvePoint { range: 10, life: 1_000_000_000 }, CurvePoint { range: 1000, life: 1000 }]
+  pieces: List<List<Int>> = [[0, 100, 0], [400, 0, 100, 0], [100, 0], [5000, 0, 100, 0]]
+
+  var monitor = rainflow.Monitor(Curve(points, correction: :goodman(500)))
+  for samples in pieces {
+    _ = monitor.add(samples)  // It returns the cycles that closed, if you want them.
+    so_far = monitor.damage() catch refusal {
+      Console.print("{refusal}")  // a peak of 5000 would break the part, whose strength is 500
+      return
+    }
+
+    Console.print(so_far.to_fixed(7))  // 0.0000014, then 0.0002996, then 0.0003010
+  }
+}
 ```
 
-To carry on after a restart, save the leftovers' values, and add them to a new counter first. Only the positions will differ, so the damage and the table come out right.
+The damage so far is what the whole history up to there would give, apart from rounding, and it's refused in just the same way. Once it's refused, it stays refused. **Don't add up only the closed cycles,** since the largest swing, and so any overload, is always among the leftovers.
+
+Asking changes nothing, though the answer takes longer the more leftovers there are. Most histories have a few dozen, but one that only builds up or dies away keeps all its turning points.
+
+To carry on after a restart, save the leftovers' values, and add them to a new counter first. Only the positions will differ, so the damage and the table come out right. For a monitor, they're in `monitor.counter.leftovers`. Save its `closed_damage` too, and begin again with `Monitor(curve, closed_damage)`.
 
 `shorten` and `turning_points` go by position, so their `Count` needs all its cycles and its leftovers from one counter. If you'll use them after a restart, save the values of `Count { cycles, leftovers: counter.leftovers }.turning_points()` instead, where `cycles` is all those so far. The new counter then closes those cycles again.
 
-Pieces can also be counted apart, in any order or with `parallel.map`, and then joined in their true order.
+Pieces can also be counted apart, in any order or with `parallel.map`, and then joined in their true order. Here `pieces` is a list of lists of samples.
 
 ```stet
 counted = rainflow.join(pieces.map(samples => rainflow.count_piece(samples)))
@@ -140,6 +156,7 @@ The proofs cover every history, curve and correction, for calls that return. The
 - `damage` adds up 1 / life for each cycle, and half of that for each half cycle, with the life at its corrected range.
 - The table of damage has just the rows of `tabulate`. Each row's damage is the same sum, over the swings in its bin.
 - `damage`, `tabulate_damage` and `shorten` fail with `ReachesStrength` just when a sample of the history reaches Goodman's strength, and name the highest. For a `Count` that you built, that's a point of its cycles or leftovers. Otherwise they fail with `BeyondCurve` just when a corrected range is beyond the curve, and name the largest.
+- A `Monitor`'s damage is refused just when that of all its samples would be, with the same failure. Otherwise it's the damage of the leftovers plus that of each piece's closed cycles.
 
 **Proved of shortening**
 - `shorten` either keeps or drops each cycle. Its history is the kept cycles' points and all the leftovers, in order.
@@ -155,10 +172,10 @@ The proofs cover every history, curve and correction, for calls that return. The
 - Which swing makes the cycle where equal ones overlap, and that the totals are ASTM E1049's. The tests compare whole counts with a slow model, on every short history of a few levels and on generated ones, and with the standard's method and example.
 - That life follows a straight line on log-log axes, between two points and on the extension, and falls along it. The tests use curves with knees, level stretches and fatigue limits, and known power laws with points at any spacing. They allow for rounding.
 - That rounding is small. The damage and the `loss` are proved as floats add them up, so a loss of exactly `max_loss` may round up and be refused.
-- That the rows' damages add up to the total, that damage can be added up piece by piece, and the values of `mean()` and `total()`.
+- That the rows' damages add up to the total, that a monitor's sum is the whole history's damage apart from rounding, and the values of `mean()` and `total()`.
 - That a `max_loss` of 1 lets every cycle go that's smaller than the largest swing. REVIEWS.md has a history of 149 million cycles where it doesn't.
-- That a new `Counter` can carry on from an old one's leftovers, and that saved turning points shorten as the whole history would.
+- That a new `Counter` or `Monitor` can carry on from an old one's leftovers, and that saved turning points shorten as the whole history would.
 
-**Checked at run time:** a bin width below 1, a `max_loss` outside 0 to 1, a negative size, or more than 2^56 samples panics.
+**Checked at run time:** a bin width below 1, a `max_loss` outside 0 to 1, a negative size, a negative or NaN `closed_damage`, or more than 2^56 samples panics.
 
-test/large.stet runs long histories of awkward shapes through counting, both tables, damage and shortening, with each correction, and with and without a size.
+test/large.stet runs long histories of awkward shapes through counting, both tables, damage, a monitor and shortening, with each correction, and with and without a size.

@@ -12,6 +12,6 @@ import u128
 import sorted/numbers
 
 part parts/points, parts/counting, parts/pieces, parts/tabulating, parts/wear, parts/correcting
-part parts/shortening, parts/terms, proofs/points, proofs/counting, proofs/loops, proofs/pieces
-part proofs/wear, proofs/correcting, proofs/dropping, proofs/recounting, proofs/largest
-part proofs/overloads
+part parts/monitoring, parts/shortening, parts/terms, proofs/points, proofs/counting, proofs/loops
+part proofs/pieces, proofs/wear, proofs/correcting, proofs/dropping, proofs/recounting
+part proofs/largest, proofs/overloads

@@ -49,6 +49,25 @@ proof fn one_swing_covers_the_history(history: [Int]) {
   if open.size >= 2 { widest_covers_all(open) }
 }
 
+// So that half cycle is as high and as wide as any closed cycle.
+proof fn one_half_covers_the_cycles(counted: Count, history: [Int]) {
+  spec open = counted.leftovers
+  claim if counted.has_swings_of(history) {
+    every cycle in counted.cycles {
+      open.size >= 2
+        and size_of(cycle) <= gap(open[widest(open) - 1], open[widest(open)])
+        and peak_of(cycle) <= max(open[widest(open) - 1].value, open[widest(open)].value)
+    }
+  }
+
+  if counted.has_swings_of(history) {
+    one_swing_covers_the_history(history)
+    leftovers_are_sound(history)
+    pairing_makes_loops(history, history.size)
+    pairing_uses_samples(history, :close)
+  }
+}
+
 // This law makes the real calls. Nothing calls it, and it's here to be proved.
 fn largest_swing_is_from_lowest_to_highest(history: [Int]) -> Bool {
   claim result

@@ -43,3 +43,33 @@ pub proof fn overloads_are_refused(
     not curve.is_overloaded_by(history)
   }
 }
+
+// This law makes the real calls too. A monitor only asks the curve about its leftovers, yet it's
+// refused just as the count of all its samples is.
+pub proof fn a_monitor_is_refused_as_the_whole_is(monitor: Monitor, history: [Int]) {
+  require history == monitor.counter.history
+
+  claim if count(history).damage(monitor.curve) fails ReachesStrength(whole) {
+    monitor.damage() fails ReachesStrength(watched) and watched == whole
+  }
+
+  claim if count(history).damage(monitor.curve) fails BeyondCurve(whole) {
+    monitor.damage() fails BeyondCurve(watched) and watched == whole
+  }
+
+  claim if count(history).damage(monitor.curve) succeeds { monitor.damage() succeeds }
+
+  counted = count(history)
+  one_half_covers_the_cycles(counted, history)
+  open = counted.leftovers
+  if open.size >= 2 {
+    largest = Cycle { start: open[widest(open) - 1], turn: open[widest(open)] }
+    prove counted.half_cycles().has(largest)
+    prove every cycle in counted.cycles {
+      monitor.curve.is_broken_by(largest)
+        or monitor.curve.corrected_size(cycle) <= monitor.curve.corrected_size(largest)
+    } by {
+      correction_grows(monitor.curve, cycle, largest)
+    }
+  }
+}

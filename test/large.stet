@@ -2,7 +2,7 @@
 // took. An argument sets the number of samples.
 
 import parallel
-import rainflow { BinWidth, Correction, Count, Counter, Curve, CurvePoint, Cycle }
+import rainflow { BinWidth, Correction, Count, Counter, Curve, CurvePoint, Cycle, Monitor }
 import random
 
 type Shape =
@@ -91,6 +91,14 @@ fn try_correction(history: [Int], counted: Count, correction: Correction, width:
   damage = counted.damage(curve)
   report.add(" damage {lap(edit since)}")
 
+  var monitor = Monitor(curve), so_far = 0.0
+  for chunk in history.chunks(history.size / 10 + 1) {
+    _ = monitor.add(chunk)
+    so_far = monitor.damage()
+  }
+
+  report.add(", monitor {lap(edit since)}")
+
   rows = counted.tabulate_damage(curve, width, width)
   report.add(", table {lap(edit since)}")
 
@@ -105,6 +113,7 @@ fn try_correction(history: [Int], counted: Count, correction: Correction, width:
   var in_rows = 0.0
   for row in rows { in_rows += row.damage }
   check(in_rows.is_near(damage, 1e-9 * damage), "the table of damage")
+  check(so_far.is_near(damage, 1e-9 * damage), "the damage so far")
   recount = rainflow.count(short.history)
   check(levels(recount.cycles) == levels(short.kept.cycles), "the recounted cycles")
   check(levels(recount.half_cycles()) == levels(counted.half_cycles()), "the recounted leftovers")

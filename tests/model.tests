@@ -2,7 +2,9 @@
 // types.
 
 import big
-import rainflow { BeyondCurve, Correction, Count, Curve, CurvePoint, Cycle, Point, ReachesStrength, SmallSwings }
+import rainflow {
+  BeyondCurve, Correction, Count, Curve, CurvePoint, Cycle, Point, ReachesStrength, SmallSwings,
+}
 
 // With so few levels, a generated history is full of ties and flat stretches.
 pub type Level = Int where -3 <= it <= 3

@@ -1,16 +1,12 @@
 // The damage so far, of a history that's watched piece by piece.
 
-import rainflow { BeyondCurve, Correction, Count, Counter, Curve, CurvePoint, ReachesStrength }
+import rainflow { BeyondCurve, Correction, Counter, Curve, CurvePoint, Monitor, ReachesStrength }
 import ./model { Answer, Chart, Level, steel }
 
-// The damage after the last of these pieces, as README.md's example has it while it's running.
 fn damage_so_far(pieces: [List<Int>], curve: Curve) -> F64 {
-  var counter = Counter(), damage = 0.0
-  for samples in pieces {
-    damage += Count { cycles: counter.add(samples) }.damage(curve)
-  }
-
-  damage
+  var monitor = Monitor(curve)
+  for samples in pieces { _ = monitor.add(samples) }
+  monitor.damage()
 }
 
 test "an overload is refused in the piece that has it" {
@@ -39,8 +35,8 @@ test "the damage so far has the swings that haven't closed" {
   expect damage_so_far(pieces, curve) fails ReachesStrength { peak: 5000, strength: 500 }
 }
 
-fn answer_so_far(pieces: [List<Int>], curve: Curve) -> Answer {
-  damage = damage_so_far(pieces, curve) catch e {
+fn answer_of(monitor: Monitor) -> Answer {
+  damage = monitor.damage() catch e {
     return match e {
       ReachesStrength(fault) => :broken(fault)
       BeyondCurve(beyond) => :beyond(beyond)
@@ -52,10 +48,11 @@ fn answer_so_far(pieces: [List<Int>], curve: Curve) -> Answer {
 
 // Asks after every piece, and carries on after a refusal.
 fn check_watching(pieces: [List<Int>], chart: Chart) {
-  var history = List<Int>()
-  for at, piece in pieces {
+  var monitor = Monitor(chart.curve()), counter = Counter(), history = List<Int>()
+  for piece in pieces {
     history += piece
-    (watched, whole) = (answer_so_far(pieces[..at + 1], chart.curve()), chart.answer(history))
+    expect monitor.add(piece) == counter.add(piece)
+    (watched, whole) = (answer_of(monitor), chart.answer(history))
     if whole is :damage(expected) {
       expect watched is :damage(damage) and damage.is_near(expected, 1e-12 * expected)
     } else {
@@ -91,4 +88,35 @@ test "every small history can be watched in pieces of any size" {
       check_watching(history.chunks(size).map(piece => copy piece), chart)
     }
   }
+}
+
+test "a refusal names the worst of the history, and not of the cycles that just closed" {
+  pieces: List<List<Int>> = [[0, 600, 0, 700], [0, 1]]
+  expect damage_so_far(pieces, steel(:goodman(500))) fails ReachesStrength {
+    peak: 700,
+    strength: 500,
+  }
+
+  expect damage_so_far([[0, 1100, 0, 1200]], steel(:uncorrected)) fails BeyondCurve {
+    range: 1200,
+    curve_end: 1000,
+  }
+}
+
+test "a monitor can carry on after a restart" (
+  before: List<Level>,
+  after: List<Level>,
+  strength: Strength,
+  end: End,
+) {
+  curve = chart_to(end, each(:uncorrected, :goodman(strength), :swt)).curve()
+  var original = Monitor(curve)
+  _ = original.add(model.history_of(before))
+  var restarted = Monitor(curve, original.closed_damage)
+  _ = restarted.add(original.counter.leftovers.map(point => point.value))
+  expect answer_of(restarted) == answer_of(original)
+
+  _ = original.add(model.history_of(after))
+  _ = restarted.add(model.history_of(after))
+  expect answer_of(restarted) == answer_of(original)
 }
