@@ -152,3 +152,43 @@ test "every size is met or refused among ties" (
     check_sizes(model.history_of(levels), chart, F64(percent) / 100.0)
   }
 }
+
+// 0, 500, 0, 500 and so on.
+fn laps(repeats: Size) -> List<Int> { List.filled_by(2 * repeats, at => at % 2 * 500) }
+
+test "a history that often reaches both extremes is fitted like any other" {
+  short = fit(laps(5000), 4096, 1.0)
+  expect short.history == laps(2048) and short.loss.to_fixed(4) == "0.5905"
+
+  shortest = fit(laps(5000), 2, 1.0)
+  expect shortest.history == [0, 500] and shortest.loss.to_fixed(4) == "0.9999"
+  expect fit(laps(5000), 1, 1.0) fails DoesNotFit { size: 1, fewest_points: 2 }
+}
+
+test "cycles that tie with the largest swing go earliest first, within the allowed loss" {
+  counted = count(laps(5000))
+  short = counted.shorten(steel(:uncorrected))
+  expect short.dropped == counted.cycles[..49] and short.history == laps(4951)
+  expect short.loss.to_fixed(6) == "0.009801"
+  expect fit(laps(5000), 4096) fails DoesNotFit { size: 4096, fewest_points: 9902 }
+}
+
+// It has two cycles of 400, and one of 50.
+const tied: List<Int> = [0, 400, 0, 400, 300, 350, 0, 400]
+
+fn loss_among_ties(correction: Correction) -> Text {
+  short = fit(tied, 4, 1.0, correction)
+  expect short.history == [0, 400, 0, 400]
+  expect model.values(short.dropped) == [(300, 350), (400, 0)] and short.dropped[1].start.at == 1
+  short.loss.to_fixed(4)
+}
+
+test loss_among_ties {
+  :uncorrected  => "0.4005"
+  :goodman(500) => "0.4024"
+  :swt          => "0.4087"
+}
+
+test "a cycle that ties with the largest swing stays if it would lose too much" {
+  expect count(tied).shorten(steel(:uncorrected)).history == [0, 400, 0, 400, 0, 400]
+}
