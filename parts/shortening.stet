@@ -126,8 +126,7 @@ pub fn Count.shorten(
   // With no size, it drops all that it may: the cycle that was next to go would have lost too much.
   claim if succeeds and size is none {
     every next in result.kept.cycles {
-      if size_of(next) < @largest_swing()
-          and every kept in result.kept.cycles { not curve.goes_before(kept, next) } {
+      if every kept in result.kept.cycles { not curve.goes_before(kept, next) } {
         not (share_of(result.dropped + [next], curve, @damage(curve)) <= max_loss)
       }
     }

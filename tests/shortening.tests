@@ -73,7 +73,7 @@ fn check_shortening(history: [Int], max_loss: F64) {
 
     // No other cycle could have gone too.
     cost = F64(model.cubic_damage(Count { cycles: [cycle] }))
-    expect cycle.range() == largest or lost + cost > max_loss * total * (1.0 - 1e-12)
+    expect lost + cost > max_loss * total * (1.0 - 1e-12)
   }
 }
 
@@ -119,7 +119,7 @@ fn check_loss(history: [Int], chart: Chart, max_loss: F64) {
     expect costs.all(dropped => dropped <= cost * (1.0 + 1e-12))
 
     // No other cycle could have gone too. A harmless one always could.
-    expect cycle.range() == largest or (cost > 0.0 and lost + cost > max_loss * total - rounding)
+    expect cost > 0.0 and lost + cost > max_loss * total - rounding
   }
 }
 
