@@ -14,7 +14,8 @@
 4. Every swing is in each table once, and in the damage once.
 5. With any correction, shortening drops the least damaging cycles first, and loses no more damage
    than was allowed.
-6. With any correction, shortening never removes the largest swing.
+6. With any correction, shortening never removes the largest swing. A test history always has the
+   swing between the recording's highest and lowest samples.
 7. With any correction, a shortened history has just the cycles that were kept. Dropping some never
    makes new ones. A count that a caller built is refused if it would break this, and the count of a
    whole history is never refused for that.
@@ -73,8 +74,9 @@
 - Leftovers are never dropped, so a history that only builds up or dies away keeps all its turning
   points, even those whose swings are harmless.
 - The largest swing is the one between the history's highest and lowest samples, whatever the
-  correction. Shortening also keeps every closed cycle of that true range, so it can't shorten a
-  history whose swings are all alike.
+  correction, and is among the leftovers. A closed cycle that ties with it goes like any other.
+- A count that a caller built doesn't fit together if a cycle is larger than every swing between its
+  leftovers, even if that cycle could be dropped.
 - A size is the most points that the test history may have. With one, cycles go in the usual order
   until the history fits, and the rest stay, even if they're harmless.
 - If the history still doesn't fit when no more cycles may go, it's refused. The refusal names the

@@ -94,7 +94,7 @@ tight = counted.shorten(curve, max_loss: 0.5, size: 2)
 Console.print("{tight.history} loses {tight.loss.to_fixed(4)}")  // [0, 450] loses 0.1505
 ```
 
-**`max_loss` still applies, and is still 0.01 by default.** If the history can't fit within that, the call fails with `DoesNotFit`, which names the `fewest_points` that it could reach. To fit whatever it costs, pass `max_loss: 1.0` and read the `loss`. That only fails to fit if there's no room for the leftovers and the cycles as large as the largest swing, which always stay.
+**`max_loss` still applies, and is still 0.01 by default.** If the history can't fit within that, the call fails with `DoesNotFit`, which names the `fewest_points` that it could reach. To fit whatever it costs, pass `max_loss: 1.0` and read the `loss`. That only fails to fit if there's no room for the leftovers, which always stay. They have the largest swing, and a closed cycle that ties with it goes like any other.
 
 ## Counting in pieces
 A `Counter` takes a history as it arrives. Its `add` returns each cycle as it closes, and it keeps only the `leftovers`. A `Monitor` is a counter with a curve, and gives the *damage so far* whenever you ask.
@@ -163,8 +163,8 @@ The proofs cover every history, curve and correction, for calls that return. The
 - Counting that history again finds just the kept cycles and the leftovers. That's proved for the count of a whole history, with its cycles in any order. For any other `Count` it's checked on every call, which fails with `NotOneHistory` if it isn't so.
 - It drops and lists cycles in order of corrected range and then of true range, and keeps none that should have gone sooner. If the cycles are in `count`'s order, the earliest of those that tie goes first.
 - So it never drops a cycle while it keeps a less damaging one, though on one sloping line that's only tested.
-- Its `loss` is the dropped cycles' share of the damage, and is at most `max_loss`. With no size, it stops only where the next cycle would take the loss over that, or is as large as the largest swing.
-- It drops nothing whose true range is as large as the largest swing, and the highest and lowest levels stay.
+- Its `loss` is the dropped cycles' share of the damage, and is at most `max_loss`. With no size, it stops only where the next cycle would take the loss over that.
+- The test history has the recording's highest and lowest levels, and so the swing between them. For a `Count` that you built, it's checked on every call that the largest swing stays.
 - With a size, the history never has more points than that. If any cycle was dropped, there's no room for two more points.
 - Unless a swing is refused, it fails with `DoesNotFit` just when the same call with no size would keep more points than the size. The failure names both numbers.
 
@@ -173,7 +173,7 @@ The proofs cover every history, curve and correction, for calls that return. The
 - That life follows a straight line on log-log axes, between two points and on the extension, and falls along it. The tests use curves with knees, level stretches and fatigue limits, and known power laws with points at any spacing. They allow for rounding.
 - That rounding is small. The damage and the `loss` are proved as floats add them up, so a loss of exactly `max_loss` may round up and be refused.
 - That the rows' damages add up to the total, that a monitor's sum is the whole history's damage apart from rounding, and the values of `mean()` and `total()`.
-- That a `max_loss` of 1 lets every cycle go that's smaller than the largest swing. REVIEWS.md has a history of 149 million cycles where it doesn't.
+- That a `max_loss` of 1 lets every cycle go. REVIEWS.md has a history of 149 million cycles where it doesn't.
 - That a new `Counter` or `Monitor` can carry on from an old one's leftovers, and that saved turning points shorten as the whole history would.
 
 **Checked at run time:** a bin width below 1, a `max_loss` outside 0 to 1, a negative size, a negative or NaN `closed_damage`, or more than 2^56 samples panics.

@@ -29,7 +29,7 @@ NotOneHistory is Shown {
 }
 
 // When no more cycles may go, the history is down to `fewest_points`, which is still over the size.
-// A larger `max_loss` may help, but never removes the leftovers or the largest swing.
+// A larger `max_loss` may help, but never removes the leftovers.
 pub data DoesNotFit { size: Int, fewest_points: Int }
 
 DoesNotFit is Shown {
@@ -39,8 +39,8 @@ DoesNotFit is Shown {
 }
 
 // Drops closed cycles until one more would lose over `max_loss` of the damage. They go in order of
-// corrected range, then of true range, then earliest first. It keeps the leftovers, and any cycle
-// whose true range is as large as the largest swing.
+// corrected range, then of true range, then earliest first. It keeps the leftovers, which have
+// the largest swing.
 //
 // With a `size`, it stops as soon as the history has at most that many points, and fails if it has
 // to stop sooner.
@@ -59,8 +59,8 @@ pub fn Count.shorten(
   // A size is refused just when it's below that of the history that comes with no size.
   claim if curve.covers_all(swings) {
     queue = curve.in_dropping_order(@cycles)
-    fewest = @leftovers.size
-      + 2 * (@cycles.size - most_to_go(queue, curve, @largest_swing(), @damage(curve), max_loss))
+    fewest =
+      @leftovers.size + 2 * (@cycles.size - most_to_go(queue, curve, @damage(curve), max_loss))
     (if succeeds and size is none { result.history.size == fewest })
       and (fails DoesNotFit(_)) == (size is some(room) and room < fewest)
       and if fails DoesNotFit(misfit) { size == misfit.size and misfit.fewest_points == fewest }
@@ -133,9 +133,7 @@ pub fn Count.shorten(
   }
 
   // The largest swing stays. With count's claims, so do the highest and lowest levels.
-  claim if succeeds {
-    every dropped in result.dropped { size_of(dropped) < @largest_swing() }
-  }
+  claim if succeeds { result.kept.largest_swing() == @largest_swing() }
 
   claim if succeeds {
     every point in @leftovers { result.history.has(point.value) }
@@ -146,8 +144,8 @@ pub fn Count.shorten(
   spec queue = dropped
 
   wanted = if size is some(room) { @cycles_over(room) } else { dropped.size }
-  (going, loss) = affordable(dropped[..wanted], curve, @largest_swing(), total, max_loss)
-  proof front_goes_alike(queue, wanted, curve, @largest_swing(), total, max_loss)
+  (going, loss) = affordable(dropped[..wanted], curve, total, max_loss)
+  proof front_goes_alike(queue, wanted, curve, total, max_loss)
   if size is some(room) and @points_after(going) > room {
     fail DoesNotFit { size: room, fewest_points: @points_after(going) }
   }
@@ -167,6 +165,12 @@ pub fn Count.shorten(
   }
 
   proof any_first_is_next(queue, going, kept.cycles, curve, total)
+
+  // In one history, no cycle is larger than the leftovers' largest swing. If one were, the test
+  // would lose it, and the recount below couldn't tell.
+  proof no_cycle_is_larger_than_the_halves(self)
+  if largest_range(dropped) > largest_range(@half_cycles()) { fail NotOneHistory {} }
+  proof largest_swing_stays(self, dropped, kept)
 
   points = kept.turning_points()
   history = points.map(point => point.value)
@@ -222,27 +226,16 @@ fn at_own_positions(recount: Count, points: [Point]) -> Count {
 }
 
 // Returns how many of the cycles can go from the front, and their share of the total damage.
-fn affordable(
-  cycles: [Cycle],
-  curve: Curve,
-  largest_swing: u64,
-  total: F64,
-  max_loss: Share,
-) -> (Size, F64) fails ReachesStrength | BeyondCurve {
+fn affordable(cycles: [Cycle], curve: Curve, total: F64, max_loss: Share) -> (Size, F64)
+    fails ReachesStrength | BeyondCurve {
   claim if curve.covers_all(cycles) { succeeds }
-  claim if succeeds {
-    result.0 == most_to_go(cycles, curve, largest_swing, total, max_loss)
-  }
-
-  claim if succeeds {
-    result.0 <= cycles.size and every i in 0..result.0 { size_of(cycles[i]) < largest_swing }
-  }
+  claim if succeeds { result.0 == most_to_go(cycles, curve, total, max_loss) }
 
   claim if succeeds {
     identical(result.1, share_of(cycles[..result.0], curve, total)) and result.1 <= max_loss
   }
 
-  claim if succeeds and cycles.get(result.0) is some(next) and size_of(next) < largest_swing {
+  claim if succeeds and result.0 < cycles.size {
     not (share_of(cycles[..result.0 + 1], curve, total) <= max_loss)
   }
 
@@ -250,10 +243,9 @@ fn affordable(
   for at, cycle in cycles {
     // The loss so far is that of the cycles before this one.
     invariant identical(loss, share_of(cycles[..at], curve, total)) and loss <= max_loss
-    invariant most_to_go(cycles[..at], curve, largest_swing, total, max_loss) == at
+    invariant most_to_go(cycles[..at], curve, total, max_loss) == at
 
-    proof front_goes_alike(cycles, at + 1, curve, largest_swing, total, max_loss)
-    if cycle.range() >= largest_swing { return (at, loss) }
+    proof front_goes_alike(cycles, at + 1, curve, total, max_loss)
 
     // If no swing does any damage, then none of it can be lost.
     with_cycle = if total == 0.0 { 0.0 } else { loss + 1.0 / curve.swing_life(cycle) / total }

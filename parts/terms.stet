@@ -296,20 +296,13 @@ pub spec fn share_of(cycles: [Cycle], curve: Curve, total: F64) -> F64 {
     + 1.0 / curve.life_at(curve.corrected_size(last)) / total
 }
 
-// How many cycles can go from the front, before one is as large as the largest swing or would lose
-// too much.
-pub spec fn most_to_go(
-  queue: [Cycle],
-  curve: Curve,
-  largest_swing: Int,
-  total: F64,
-  max_loss: F64,
-) -> Int {
+// How many cycles can go from the front, before one would lose too much.
+pub spec fn most_to_go(queue: [Cycle], curve: Curve, total: F64, max_loss: F64) -> Int {
   claim 0 <= result <= queue.size
 
-  last = queue.last() else return 0
-  earlier = most_to_go(queue[..queue.size - 1], curve, largest_swing, total, max_loss)
-  may_go = size_of(last) < largest_swing and share_of(queue, curve, total) <= max_loss
+  if queue.is_empty() { return 0 }
+  earlier = most_to_go(queue[..queue.size - 1], curve, total, max_loss)
+  may_go = share_of(queue, curve, total) <= max_loss
   if earlier == queue.size - 1 and may_go { queue.size } else { earlier }
 }
 

@@ -68,7 +68,33 @@ proof fn one_half_covers_the_cycles(counted: Count, history: [Int]) {
   }
 }
 
-// This law makes the real calls. Nothing calls it, and it's here to be proved.
+proof fn no_cycle_is_larger_than_the_halves(counted: Count) {
+  claim every history: List<Int> {
+    if counted.has_swings_of(history) {
+      every cycle in counted.cycles { size_of(cycle) <= largest_range(counted.half_cycles()) }
+    }
+  } by {
+    one_half_covers_the_cycles(counted, history)
+    open = counted.leftovers
+    if open.size >= 2 {
+      prove counted.half_cycles()[widest(open) - 1]
+        == Cycle { start: open[widest(open) - 1], turn: open[widest(open)] }
+    }
+  }
+}
+
+proof fn largest_swing_stays(counted: Count, dropped: [Cycle], kept: Count) {
+  require kept.leftovers == counted.leftovers, is_permutation(dropped + kept.cycles, counted.cycles)
+  require every cycle in dropped { size_of(cycle) <= largest_range(counted.half_cycles()) }
+  claim kept.largest_swing() == counted.largest_swing()
+
+  prove kept.half_cycles() == counted.half_cycles()
+  prove every cycle in counted.cycles { dropped.has(cycle) or kept.cycles.has(cycle) }
+  prove every cycle in kept.cycles { counted.cycles.has(cycle) }
+}
+
+// The two laws below make the real calls. Nothing calls them, and they're here to be proved.
+
 fn largest_swing_is_from_lowest_to_highest(history: [Int]) -> Bool {
   claim result
 
@@ -77,4 +103,29 @@ fn largest_swing_is_from_lowest_to_highest(history: [Int]) -> Bool {
   prove every cycle in counted.cycles { size_of(cycle) <= highest - lowest }
   prove every point in counted.leftovers { lowest <= point.value <= highest }
   counted.largest_swing() == i128(highest) - lowest
+}
+
+// With the law above, a test history has the very swing between the recording's extremes.
+fn shortening_keeps_the_extremes(
+  history: [Int],
+  curve: Curve,
+  max_loss: Share,
+  size: PointLimit?,
+) -> Bool {
+  claim result
+
+  counted = count(history)
+  short = counted.shorten(curve, max_loss, size) catch _ { return true }
+  prove every cycle in short.kept.cycles { counted.cycles.has(cycle) }
+  prove every point in short.kept.turning_points() { is_sample_of(point, history) }
+  prove every value in short.history { history.has(value) }
+  prove every value in history {
+    any kept in short.history { kept <= value }
+  }
+
+  prove every value in history {
+    any kept in short.history { kept >= value }
+  }
+
+  short.history.min() == history.min() and short.history.max() == history.max()
 }

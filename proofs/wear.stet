@@ -47,7 +47,6 @@ proof fn any_first_is_next(queue: [Cycle], size: Int, kept: [Cycle], curve: Curv
   claim every next in kept {
     if every other in kept { not curve.goes_before(other, next) } {
       size < queue.size
-        and size_of(next) == size_of(queue[size])
         and identical(
           share_of(queue[..size] + [next], curve, total),
           share_of(queue[..size + 1], curve, total),
@@ -57,20 +56,13 @@ proof fn any_first_is_next(queue: [Cycle], size: Int, kept: [Cycle], curve: Curv
 }
 
 // Whether a cycle may go doesn't depend on those behind it.
-proof fn front_goes_alike(
-  queue: [Cycle],
-  size: Int,
-  curve: Curve,
-  largest_swing: Int,
-  total: F64,
-  max_loss: F64,
-) {
+proof fn front_goes_alike(queue: [Cycle], size: Int, curve: Curve, total: F64, max_loss: F64) {
   require 0 <= size <= queue.size
-  claim most_to_go(queue[..size], curve, largest_swing, total, max_loss)
-    == min(size, most_to_go(queue, curve, largest_swing, total, max_loss))
+  claim most_to_go(queue[..size], curve, total, max_loss)
+    == min(size, most_to_go(queue, curve, total, max_loss))
 
   if size < queue.size {
-    front_goes_alike(queue[..queue.size - 1], size, curve, largest_swing, total, max_loss)
+    front_goes_alike(queue[..queue.size - 1], size, curve, total, max_loss)
   }
 }
 

@@ -85,7 +85,7 @@ test "a history isn't made to fit by dropping its leftovers or its largest swing
   expect fit([7], 0, 1.0) fails DoesNotFit { size: 0, fewest_points: 1 }
   expect fit(climb, 1, 1.0) fails DoesNotFit { size: 1, fewest_points: 2 }
   expect fit([0, 90, 10, 80, 20], 4, 1.0) fails DoesNotFit { size: 4, fewest_points: 5 }
-  expect fit([0, 9, 0, 9, 8, 9, 0], 4, 1.0) fails DoesNotFit { size: 4, fewest_points: 5 }
+  expect fit([0, 9, 0, 9, 8, 9, 0], 2, 1.0) fails DoesNotFit { size: 2, fewest_points: 3 }
 }
 
 test "cycles without their leftovers are refused, even if they fit" {

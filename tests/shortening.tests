@@ -19,7 +19,7 @@ test shortened {
   nested, 0.11                    => [0, 70, 30, 100]
   nested, 0.12                    => [0, 100]
   [0, 1, 0, 1, 0, 1, 0, 99], 0.01 => [0, 99]
-  [0, 9, 0, 9, 8, 9, 0], 1.0      => [0, 9, 0, 9, 0]
+  [0, 9, 0, 9, 8, 9, 0], 1.0      => [0, 9, 0]
 }
 
 test "by default, 99% of the damage is kept" {
@@ -63,7 +63,7 @@ fn check_shortening(history: [Int], max_loss: F64) {
   expect short.history.min() == history.min() and short.history.max() == history.max()
 
   largest = (history.max() else 0) - (history.min() else 0)
-  expect original.largest_swing() == largest and short.dropped.all(cycle => cycle.range() < largest)
+  expect original.largest_swing() == largest and recount.largest_swing() == largest
 
   total = F64(model.cubic_damage(original))
   lost = total - F64(model.cubic_damage(recount))
@@ -109,7 +109,7 @@ fn check_loss(history: [Int], chart: Chart, max_loss: F64) {
   expect short.loss.is_near(if total == 0.0 { 0.0 } else { lost / total }, 1e-12)
 
   largest = (history.max() else 0) - (history.min() else 0)
-  expect short.dropped.all(cycle => cycle.range() < largest)
+  expect recount.largest_swing() == largest
   expect short.history.min() == history.min() and short.history.max() == history.max()
 
   expect short.dropped == chart.dropping_order(original.cycles)[..short.dropped.size]
@@ -179,7 +179,15 @@ test "cycles from both sides of a restart aren't made into a weaker test" {
 }
 
 test "cycles without their leftovers aren't made into a weaker test" {
-  expect Count { cycles: count(nested).cycles }.shorten(cubic_curve(), 0.0) fails NotOneHistory {}
+  expect Count { cycles: count(nested).cycles }.shorten(
+    cubic_curve(),
+    each(0.0, 1.0),
+  ) fails NotOneHistory {}
+}
+
+test "a cycle that's larger than the leftovers' swings isn't dropped from a test" {
+  mixed = Count { cycles: count(nested).cycles, leftovers: count([0, 39]).leftovers }
+  expect mixed.shorten(cubic_curve(), 1.0, each(none, 2)) fails NotOneHistory {}
 }
 
 test "after a restart, a shortened history has the right damage or is refused" (
@@ -224,8 +232,8 @@ test shortened_road {
 
 test "of cycles with one corrected range, the inner go first, and the largest swing stays" {
   short = count([-900, -100, -900, -300, -600, -400, -500, -100]).shorten(steel(:swt), 0.0)
-  expect short.history == [-900, -100, -900, -100] and short.loss == 0.0
-  expect model.values(short.dropped) == [(-400, -500), (-300, -600)]
+  expect short.history == [-900, -100] and short.loss == 0.0
+  expect model.values(short.dropped) == [(-400, -500), (-300, -600), (-100, -900)]
 }
 
 test "with a correction, shortening fails wherever damage does" {
