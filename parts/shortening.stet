@@ -66,6 +66,12 @@ pub fn Count.shorten(
       and if fails DoesNotFit(misfit) { size == misfit.size and misfit.fewest_points == fewest }
   }
 
+  // If everything may be lost, a size is refused just when the leftovers alone are more than it.
+  claim if curve.covers_all(swings) and max_loss == 1.0 {
+    (fails DoesNotFit(_)) == (size is some(room) and room < @leftovers.size)
+      and if succeeds and size is none { result.kept.cycles.is_empty() }
+  }
+
   // The count of a whole history is refused for nothing else, whatever order its cycles are in.
   claim every whole: List<Int> {
     if @has_swings_of(whole) {
