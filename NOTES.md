@@ -25,6 +25,7 @@
 11. With a size, no cycle is dropped that there was room to keep.
 12. Under Goodman, no damage is given for a history that has reached the strength, whether it's counted
     whole or watched piece by piece.
+13. With an allowed loss of 1, a size is refused only if the leftovers alone are more than it.
 
 ## Other rules
 **Counting**
@@ -77,6 +78,7 @@
   correction, and is among the leftovers. A closed cycle that ties with it goes like any other.
 - A count that a caller built doesn't fit together if a cycle is larger than every swing between its
   leftovers, even if that cycle could be dropped.
+- The loss that's reported is never above 1, however rounding adds up.
 - A size is the most points that the test history may have. With one, cycles go in the usual order
   until the history fits, and the rest stay, even if they're harmless.
 - If the history still doesn't fit when no more cycles may go, it's refused. The refusal names the

@@ -167,15 +167,15 @@ The proofs cover every history, curve and correction, for calls that return. The
 - The test history has the recording's highest and lowest levels, and so the swing between them. For a `Count` that you built, it's checked on every call that the largest swing stays.
 - With a size, the history never has more points than that. If any cycle was dropped, there's no room for two more points.
 - Unless a swing is refused, it fails with `DoesNotFit` just when the same call with no size would keep more points than the size. The failure names both numbers.
+- With a `max_loss` of 1, that's just when the leftovers alone are more than the size, and with no size every closed cycle goes.
 
 **Only tested**
 - Which swing makes the cycle where equal ones overlap, and that the totals are ASTM E1049's. The tests compare whole counts with a slow model, on every short history of a few levels and on generated ones, and with the standard's method and example.
 - That life follows a straight line on log-log axes, between two points and on the extension, and falls along it. The tests use curves with knees, level stretches and fatigue limits, and known power laws with points at any spacing. They allow for rounding.
-- That rounding is small. The damage and the `loss` are proved as floats add them up, so a loss of exactly `max_loss` may round up and be refused.
+- That rounding is small. The damage and the `loss` are proved as floats add them up, with the `loss` stopping at 1. So below 1, a loss of exactly `max_loss` may round up and be refused.
 - That the rows' damages add up to the total, that a monitor's sum is the whole history's damage apart from rounding, and the values of `mean()` and `total()`.
-- That a `max_loss` of 1 lets every cycle go. REVIEWS.md has a history of 149 million cycles where it doesn't.
 - That a new `Counter` or `Monitor` can carry on from an old one's leftovers, and that saved turning points shorten as the whole history would.
 
 **Checked at run time:** a bin width below 1, a `max_loss` outside 0 to 1, a negative size, a negative or NaN `closed_damage`, or more than 2^56 samples panics.
 
-test/large.stet runs long histories of awkward shapes through counting, both tables, damage, a monitor and shortening, with each correction, and with and without a size.
+test/large.stet runs long histories of awkward shapes through counting, both tables, damage, a monitor and shortening, with each correction, and with and without a size. slow/many_cycles.stet shortens 149 million cycles, and is run by hand.

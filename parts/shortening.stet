@@ -151,6 +151,7 @@ pub fn Count.shorten(
 
   wanted = if size is some(room) { @cycles_over(room) } else { dropped.size }
   (going, loss) = affordable(dropped[..wanted], curve, total, max_loss)
+  proof all_may_go(queue, curve, total, max_loss)
   proof front_goes_alike(queue, wanted, curve, total, max_loss)
   if size is some(room) and @points_after(going) > room {
     fail DoesNotFit { size: room, fewest_points: @points_after(going) }
@@ -254,7 +255,10 @@ fn affordable(cycles: [Cycle], curve: Curve, total: F64, max_loss: Share) -> (Si
     proof front_goes_alike(cycles, at + 1, curve, total, max_loss)
 
     // If no swing does any damage, then none of it can be lost.
-    with_cycle = if total == 0.0 { 0.0 } else { loss + 1.0 / curve.swing_life(cycle) / total }
+    share = if total == 0.0 { 0.0 } else { 1.0 / curve.swing_life(cycle) / total }
+
+    // Rounding can take millions of shares past 1, but no more than all the damage can be lost.
+    with_cycle = (loss + share).min_ignoring_nan(1.0)
     if not (with_cycle <= max_loss) { return (at, loss) }
     loss = with_cycle
   }

@@ -288,12 +288,12 @@ pub spec fn damage_in(
   earlier + 1.0 / curve.life_at(curve.corrected_size(last))
 }
 
-// The share of a total damage that these cycles do, added up in their order.
+// The share of a total damage that these cycles do, added up in their order. It's at most 1.
 pub spec fn share_of(cycles: [Cycle], curve: Curve, total: F64) -> F64 {
   last = cycles.last() else return 0.0
   if total == 0.0 { return 0.0 }
-  share_of(cycles[..cycles.size - 1], curve, total)
-    + 1.0 / curve.life_at(curve.corrected_size(last)) / total
+  earlier = share_of(cycles[..cycles.size - 1], curve, total)
+  (earlier + 1.0 / curve.life_at(curve.corrected_size(last)) / total).min_ignoring_nan(1.0)
 }
 
 // How many cycles can go from the front, before one would lose too much.

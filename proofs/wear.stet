@@ -66,6 +66,12 @@ proof fn front_goes_alike(queue: [Cycle], size: Int, curve: Curve, total: F64, m
   }
 }
 
+proof fn all_may_go(queue: [Cycle], curve: Curve, total: F64, max_loss: F64) {
+  claim if max_loss == 1.0 { most_to_go(queue, curve, total, max_loss) == queue.size }
+
+  if queue.size > 0 { all_may_go(queue[..queue.size - 1], curve, total, max_loss) }
+}
+
 // The smallest size that's above those of the first few runs.
 spec fn after_runs(runs: [List<u64>], done: Int) -> Int {
   if 0 < done <= runs.size and runs[done - 1].size > 0 { runs[done - 1][0] + 1 } else { 0 }

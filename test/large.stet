@@ -125,6 +125,7 @@ fn try_correction(history: [Int], counted: Count, correction: Correction, width:
   )
 
   check(size - 1 <= fitted.history.size <= size, "the fitted size")
+  check(counted.shorten(curve, 1.0, counted.leftovers.size).kept.cycles.is_empty(), "a loss of 1")
   check(fitted.dropped == short.dropped[..fitted.dropped.size], "the fitted order")
 }
 

@@ -196,13 +196,14 @@ test "a cycle that ties with the largest swing stays if it would lose too much" 
 // A real history only comes this close to losing everything with millions of cycles, as in
 // slow/many_cycles.stet. Here the leftovers are harmless, so the cycles do all the damage.
 test "a loss of 1 lets every cycle go, even if their shares add up to more by rounding" {
+  size: Int? = each(none, 2)
   for cycles in 1..100 {
     counted = Count {
       cycles: List.filled(cycles, model.swing(10, 20)),
       leftovers: count([-900, 0]).leftovers,
     }
 
-    short = counted.shorten(steel(:swt), 1.0, each(none, 2))
+    short = counted.shorten(steel(:swt), 1.0, size)
     expect short.history == [-900, 0] and 0.999_999 <= short.loss <= 1.0
   }
 }
