@@ -181,3 +181,15 @@ test "corrected damage can be added up piece by piece" (pieces: List<List<Level>
     expect total.is_near(chart.damage(whole), 1e-12 * total)
   }
 }
+
+fn beyond_curve_message(history: [Int], curve: Curve) -> Text? {
+  _ = count(history).damage(curve) catch BeyondCurve(beyond) { return "{beyond}" }
+  none
+}
+
+test "a refusal doesn't call a corrected range a swing" {
+  expect beyond_curve_message([2000, 2300], steel(:swt))
+    == "a range of 1175, after any correction for the mean, is beyond the curve, which ends at 1000"
+  expect beyond_curve_message([0, 1200], steel(:uncorrected))
+    == "a range of 1200, after any correction for the mean, is beyond the curve, which ends at 1000"
+}
