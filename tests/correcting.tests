@@ -1,7 +1,7 @@
 import rainflow {
   BeyondCurve, Correction, Count, Counter, Curve, CurvePoint, ReachesStrength, count,
 }
-import ./model { Level, Sketch, road, steel, swing }
+import ./model { Chart, Level, Sketch, road, steel, swing }
 
 const corrections: List<Correction> = [:uncorrected, :goodman(500), :swt]
 
@@ -192,4 +192,21 @@ test "a refusal doesn't call a corrected range a swing" {
     == "a range of 1175, after any correction for the mean, is beyond the curve, which ends at 1000"
   expect beyond_curve_message([0, 1200], steel(:uncorrected))
     == "a range of 1200, after any correction for the mean, is beyond the curve, which ends at 1000"
+}
+
+test "on any curve, a refusal gives the corrected range and says that it's that" (
+  history: List<i8>,
+  sketch: Sketch,
+) {
+  samples = history.map(sample => Int(sample))
+  for correction in [Correction.uncorrected, :goodman(128), :swt] {
+    chart = Chart { ..sketch.chart(10), correction }
+    message = beyond_curve_message(samples, chart.curve())
+    if chart.answer(samples) is :beyond(BeyondCurve { range, curve_end }) {
+      expect message
+        == "a range of {range}, after any correction for the mean, is beyond the curve, which ends at {curve_end}"
+    } else {
+      expect message is none
+    }
+  }
 }
