@@ -51,7 +51,7 @@ pub data BeyondCurve { range: u64, curve_end: u64 }
 
 BeyondCurve is Shown {
   fn text(self) -> Text {
-    "a swing of {@range} is beyond the curve, which ends at {@curve_end}"
+    "a range of {@range}, after any correction for the mean, is beyond the curve, which ends at {@curve_end}"
   }
 }
 

@@ -153,7 +153,7 @@ test "a counter's damage can be added up as it goes" (pieces: List<List<Level>>)
 
 test "a refusal names the range that's at fault" {
   expect "{BeyondCurve { range: 500, curve_end: 100 }}"
-    == "a swing of 500 is beyond the curve, which ends at 100"
+    == "a range of 500, after any correction for the mean, is beyond the curve, which ends at 100"
   expect "{CurveError.too_few_points}" == "a curve needs at least two different points"
   expect "{CurveError.zero_range}" == "a curve can't have a point at range 0"
   expect "{CurveError.zero_life(5)}" == "the life at range 5 is 0"
