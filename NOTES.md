@@ -1,10 +1,7 @@
 # Notes
 
 ## Open questions
-- What should happen when a history can't be made to fit its size? It may need more loss than was
-  allowed, or the points that always stay may be too many. The ticket doesn't say. For now it's
-  refused, since any answer would break rule 5, 6, 7 or 10. So a size alone still allows only 1% to be
-  lost, and a caller who wants a fit at any cost allows a loss of 1.
+None.
 
 ## Rules that must always hold
 1. Each turning point is in exactly one closed cycle or in the leftovers, and nothing else is.
@@ -81,11 +78,13 @@
 - The loss that's reported is never above 1, however rounding adds up.
 - A size is the most points that the test history may have. With one, cycles go in the usual order
   until the history fits, and the rest stay, even if they're harmless.
+- A size alone still allows only 1% to be lost, so a caller who wants a fit at any cost allows a loss
+  of 1.
 - If the history still doesn't fit when no more cycles may go, it's refused. The refusal names the
   size, and the fewest points that the allowed loss can reach. It comes after any refusal of a swing,
   and before the check that a count fits together.
 
 **Mistakes**
 - A bin width below 1, a `max_loss` outside 0 to 1, a negative size, a negative or NaN
-  `closed_damage`, or more than 2^56 samples is the caller's mistake, and panics.
-  A size may be as large as any Int.
+  `closed_damage`, or more than 2^56 samples is the caller's mistake, and panics. A size may be as
+  large as any Int.
