@@ -75,11 +75,6 @@ proof fn no_cycle_is_larger_than_the_halves(counted: Count) {
     }
   } by {
     one_half_covers_the_cycles(counted, history)
-    open = counted.leftovers
-    if open.size >= 2 {
-      prove counted.half_cycles()[widest(open) - 1]
-        == Cycle { start: open[widest(open) - 1], turn: open[widest(open)] }
-    }
   }
 }
 
@@ -87,10 +82,6 @@ proof fn largest_swing_stays(counted: Count, dropped: [Cycle], kept: Count) {
   require kept.leftovers == counted.leftovers, is_permutation(dropped + kept.cycles, counted.cycles)
   require every cycle in dropped { size_of(cycle) <= largest_range(counted.half_cycles()) }
   claim kept.largest_swing() == counted.largest_swing()
-
-  prove kept.half_cycles() == counted.half_cycles()
-  prove every cycle in counted.cycles { dropped.has(cycle) or kept.cycles.has(cycle) }
-  prove every cycle in kept.cycles { counted.cycles.has(cycle) }
 }
 
 // The two laws below make the real calls. Nothing calls them, and they're here to be proved.
