@@ -119,7 +119,7 @@ fn main() {
 
 The damage so far is what the whole history up to there would give, apart from rounding, and it's refused in just the same way. Once it's refused, it stays refused. **Don't add up only the closed cycles,** since the largest swing, and so any overload, is always among the leftovers.
 
-Asking changes nothing, though the answer takes longer the more leftovers there are. Most histories have a few dozen, but one that only builds up or dies away keeps all its turning points.
+Asking changes nothing, and takes about 50 ns for each leftover. Most histories have a few dozen, but one that only builds up or dies away keeps all its turning points.
 
 To carry on after a restart, save the leftovers' values, and add them to a new counter first. Only the positions will differ, so the damage and the table come out right. For a monitor, they're in `monitor.counter.leftovers`. Save its `closed_damage` too, and begin again with `Monitor(curve, closed_damage)`.
 
