@@ -130,6 +130,18 @@ test "compression does no damage under SWT" {
   expect count([-900, -100, -900, -300, -600, -400, -500, -100]).damage(steel(:swt)) == 0.0
 }
 
+test "under SWT, a sensor whose sign is reversed can show no damage" {
+  (pushed, pulled) = (count([0, -1_000_000, 0]), count([0, 1_000_000, 0]))
+  expect pushed.damage(steel(:swt)) == 0.0
+  expect pulled.damage(steel(:swt)) fails BeyondCurve { range: 1_414_214, curve_end: 1000 }
+  for counted in [pushed, pulled] {
+    expect counted.damage(steel(:uncorrected)) fails BeyondCurve {
+      range: 1_000_000,
+      curve_end: 1000,
+    }
+  }
+}
+
 test "damage is refused for the highest peak, before any swing that's beyond the curve" {
   curve = steel(:goodman(500))
   expect count([0, 500]).damage(curve) fails ReachesStrength { peak: 500, strength: 500 }

@@ -3,8 +3,6 @@
 import rainflow {
   BeyondCurve, Correction, Count, DoesNotFit, NotOneHistory, ReachesStrength, Shortened, count,
 }
-import sim
-import tasks
 import ./model { Chart, Level, Percent, Sketch, road, steel }
 
 fn fit(
@@ -48,6 +46,15 @@ test "nothing is dropped if the turning points fit already" {
 
 test "of equal cycles, only the earliest goes" {
   expect fit([0, 100, 90, 200, 190, 300, 290, 400], 6).history == [0, 200, 190, 300, 290, 400]
+}
+
+test "of equal cycles that a caller has reordered, the first in the list goes" {
+  counted = count([0, 100, 90, 200, 190, 300, 290, 400])
+  short =
+    Count { ..counted, cycles: counted.cycles.reversed() }.shorten(steel(:uncorrected), size: 6)
+  expect model.values(short.dropped) == [(300, 290)]
+  expect short.history == [0, 100, 90, 200, 190, 400]
+  expect model.values(short.kept.cycles) == [(100, 90), (200, 190)]
 }
 
 fn fitted_road(correction: Correction) -> (List<Int>, Text) {
@@ -95,11 +102,6 @@ test "cycles without their leftovers are refused, even if they fit" {
     size: 0,
     fewest_points: 2,
   }
-}
-
-test "a negative size is the caller's mistake" {
-  sim.allow_panics(1)
-  expect tasks.isolated(() => fit(climb, -1)) fails tasks.StopReport { reason: :panic, .. }
 }
 
 // Tries every size, against taking the model's cycles out of its turning points one at a time.

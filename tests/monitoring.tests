@@ -103,6 +103,16 @@ test "a refusal names the worst of the history, and not of the cycles that just 
   }
 }
 
+test "a monitor that's been refused goes on counting, and its refusal can get worse" {
+  var monitor = Monitor(steel(:goodman(500)))
+  _ = monitor.add([-700, 400])
+  expect monitor.damage() fails BeyondCurve { range: 1100, curve_end: 1000 }
+  expect model.values(monitor.add([300, 600])) == [(400, 300)]
+  expect monitor.damage() fails ReachesStrength { peak: 600, strength: 500 }
+  expect model.values(monitor.add([0, 100, 0])) == [(0, 100)]
+  expect monitor.damage() fails ReachesStrength { peak: 600, strength: 500 }
+}
+
 test "a monitor can carry on after a restart" (
   before: List<Level>,
   after: List<Level>,
@@ -119,4 +129,24 @@ test "a monitor can carry on after a restart" (
   _ = original.add(model.history_of(after))
   _ = restarted.add(model.history_of(after))
   expect answer_of(restarted) == answer_of(original)
+}
+
+test "a saved damage goes with the leftovers, and counts twice with all the turning points" {
+  curve = steel(:uncorrected)
+  var original = Monitor(curve)
+  _ = original.add([0, 400, 200, 500])
+  expect original.closed_damage.to_fixed(6) == "0.000008"
+  expect original.counter.leftovers.map(point => point.value) == [0, 500]
+  expect original.damage().to_fixed(7) == "0.0000705"
+
+  var from_leftovers = Monitor(curve, original.closed_damage)
+  _ = from_leftovers.add([0, 500])
+  _ = from_leftovers.add([0])
+  expect from_leftovers.damage().to_fixed(6) == "0.000133"
+
+  var from_zero = Monitor(curve), counted_twice = Monitor(curve, original.closed_damage)
+  _ = from_zero.add([0, 400, 200, 500, 0])
+  _ = counted_twice.add([0, 400, 200, 500, 0])
+  expect from_zero.damage().to_fixed(6) == "0.000133"
+  expect counted_twice.damage().to_fixed(6) == "0.000141"
 }

@@ -47,6 +47,16 @@ test "the largest swing stays even if it's harmless" {
   expect short.history == [0, 100] and short.loss == 0.0
 }
 
+test "a history that dies away keeps its harmless swings, until they close" {
+  points = [CurvePoint { range: 200, life: 125_000 }, CurvePoint { range: 1000, life: 1000 }]
+  curve = Curve(points, :harmless)
+  dying: List<Int> = [400, -300, 200, -100, 50, -20, 10]
+  expect count(dying).shorten(curve, 1.0).history == dying
+
+  short = count(dying + [400]).shorten(curve, 0.0)
+  expect short.history == [400, -300, 200, -100, 400] and short.loss == 0.0
+}
+
 test "a history that goes beyond the curve isn't shortened" {
   expect count([0, 1001]).shorten(cubic_curve()) fails BeyondCurve { range: 1001, curve_end: 1000 }
 }

@@ -59,6 +59,15 @@ test "the table of damage goes by true range and mean, with each swing's correct
   expect rows[2].damage.to_fixed(8) == "0.00035846"
 }
 
+test "the table of damage keeps a row that's harmless" {
+  rows = count(road).tabulate_damage(steel(:swt), range_width: 500, mean_width: 500)
+  expect rows.map(row => (Int(row.bin.range), Int(row.bin.mean), row.cycles, row.half_cycles))
+    == [(0, -500, 1, 0), (0, 0, 1, 0), (500, 0, 0, 1)]
+  expect rows[0].damage == 0.0
+  expect rows[1].damage.to_fixed(8) == "0.00002267"
+  expect rows[2].damage.to_fixed(8) == "0.00033496"
+}
+
 test "the table of damage fails as damage does" {
   expect count([-900, 520, 0, 510]).tabulate_damage(steel(:goodman(500))) fails ReachesStrength {
     peak: 520,

@@ -151,6 +151,19 @@ test "a counter's damage can be added up as it goes" (pieces: List<List<Level>>)
   expect is_close(damage, count(pieces.flat_map(piece => model.history_of(piece))).damage(curve))
 }
 
+test "a steady run of a history that repeats can do more damage than one run alone" {
+  (curve, history) = (model.steel(:uncorrected), [500, 1000, 0, 500])
+  expect count(history).damage(curve).to_fixed(6) == "0.000625"
+
+  var counter = Counter()
+  expect counter.add(history).is_empty()
+  for _ in 0..2 {
+    cycles = counter.add(history)
+    expect model.values(cycles) == [(0, 1000)]
+    expect Count { cycles }.damage(curve).to_fixed(6) == "0.001000"
+  }
+}
+
 test "a refusal names the range that's at fault" {
   expect "{BeyondCurve { range: 500, curve_end: 100 }}"
     == "a range of 500, after any correction for the mean, is beyond the curve, which ends at 100"
