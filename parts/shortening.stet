@@ -51,13 +51,20 @@ pub fn Count.shorten(
   size: PointLimit? = none,
 ) -> Shortened fails ReachesStrength | BeyondCurve | DoesNotFit | NotOneHistory {
   // It fails wherever damage does, and in the same way.
-  spec swings = @cycles + @half_cycles() + held(@leftovers)
-  claim (fails ReachesStrength(_) or fails BeyondCurve(_)) == not curve.covers_all(swings)
-  claim if fails ReachesStrength(fault) { curve.names_highest_peak(fault, swings) }
-  claim if fails BeyondCurve(beyond) { curve.names_largest_range(beyond, swings) }
+  claim if @damage(curve) fails ReachesStrength(fault) {
+    fails ReachesStrength(same) and same == fault
+  } else {
+    never fails ReachesStrength(_)
+  }
+
+  claim if @damage(curve) fails BeyondCurve(beyond) {
+    fails BeyondCurve(same) and same == beyond
+  } else {
+    never fails BeyondCurve(_)
+  }
 
   // A size is refused just when it's below that of the history that comes with no size.
-  claim if curve.covers_all(swings) {
+  claim if curve.covers_all(@loads()) {
     queue = curve.in_dropping_order(@cycles)
     fewest =
       @leftovers.size + 2 * (@cycles.size - most_to_go(queue, curve, @damage(curve), max_loss))
@@ -67,7 +74,7 @@ pub fn Count.shorten(
   }
 
   // If everything may be lost, a size is refused just when the leftovers alone are more than it.
-  claim if curve.covers_all(swings) and max_loss == 1.0 {
+  claim if curve.covers_all(@loads()) and max_loss == 1.0 {
     (fails DoesNotFit(_)) == (size is some(room) and room < @leftovers.size)
       and if succeeds and size is none { result.kept.cycles.is_empty() }
   }
@@ -75,7 +82,7 @@ pub fn Count.shorten(
   // The count of a whole history is refused for nothing else, whatever order its cycles are in.
   claim every whole: List<Int> {
     if @has_swings_of(whole) {
-      (succeeds or fails DoesNotFit(_)) == curve.covers_all(swings)
+      (succeeds or fails DoesNotFit(_)) == curve.covers_all(@loads())
     }
   }
 

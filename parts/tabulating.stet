@@ -76,10 +76,7 @@ pub fn Count.tabulate_damage(
   mean_width: BinWidth = 1,
 ) -> List<DamageRow> fails ReachesStrength | BeyondCurve {
   // It fails just as damage does.
-  spec swings = @cycles + @half_cycles() + held(@leftovers)
-  claim succeeds == curve.covers_all(swings)
-  claim if fails ReachesStrength(fault) { curve.names_highest_peak(fault, swings) }
-  claim if fails BeyondCurve(beyond) { curve.names_largest_range(beyond, swings) }
+  claim if @damage(curve) fails refusal { fails refusal } else { succeeds }
 
   claim if succeeds {
     result.map(row => Row { bin: row.bin, cycles: row.cycles, half_cycles: row.half_cycles })
@@ -97,8 +94,7 @@ pub fn Count.tabulate_damage(
     }
   }
 
-  halves = @half_cycles()
-  curve.check_count(self, halves)
+  halves = @checked_half_cycles(curve)
   of_cycles = damage_by_bin(@cycles, curve, range_width, mean_width)
   of_halves = damage_by_bin(halves, curve, range_width, mean_width)
   @tabulate(range_width, mean_width).map(row => DamageRow {

@@ -196,6 +196,10 @@ pub spec fn held(points: [Point]) -> [Cycle] {
   points.map(point => Cycle { start: point, turn: point })
 }
 
+// All that a count puts a part through, any of which can get it refused. The leftovers are here as
+// held loads too, since a history that never moves has no half cycle, and may still be too high.
+pub spec fn Count.loads(self) -> [Cycle] { @cycles + @half_cycles() + held(@leftovers) }
+
 pub spec fn Curve.is_broken_by(self, swing: Cycle) -> Bool {
   @correction is :goodman(strength) and peak_of(swing) >= strength
 }

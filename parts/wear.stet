@@ -159,8 +159,12 @@ fn log_ratio(a: u64, b: u64) -> F64 {
 // cycle uses 1 / the life at its corrected range, and each half cycle half of that. The order of
 // the cycles makes no difference, even to the rounding.
 pub fn Count.damage(self, curve: Curve) -> F64 fails ReachesStrength | BeyondCurve {
-  spec swings = @cycles + @half_cycles() + held(@leftovers)
-  claim succeeds == curve.covers_all(swings)
+  // This is when a count is refused, here and wherever else a curve is asked about one. A failure
+  // names the worst load, which tells the caller how strong the part has to be, or how far the
+  // curve has to reach.
+  claim succeeds == curve.covers_all(@loads())
+  claim if fails ReachesStrength(fault) { curve.names_highest_peak(fault, @loads()) }
+  claim if fails BeyondCurve(beyond) { curve.names_largest_range(beyond, @loads()) }
 
   // Each cycle counts once, and each half cycle half as much.
   claim if succeeds {
@@ -171,41 +175,30 @@ pub fn Count.damage(self, curve: Curve) -> F64 fails ReachesStrength | BeyondCur
     )
   }
 
-  // A failure names the worst swing, which tells the caller how strong the part has to be, or how
-  // far the curve has to reach.
-  claim if fails ReachesStrength(fault) { curve.names_highest_peak(fault, swings) }
-  claim if fails BeyondCurve(beyond) { curve.names_largest_range(beyond, swings) }
-
-  halves = @half_cycles()
-  curve.check_count(self, halves)
+  halves = @checked_half_cycles(curve)
   curve.damage_of(@cycles) + curve.damage_of(halves) / 2.0
 }
 
-// Fails for the count's highest point if that breaks the part, and otherwise for its worst swing,
-// unless the curve gives a life for them all.
-inline fn Curve.check_count(self, counted: Count, halves: [Cycle])
+// Refuses the whole count, as `damage` says, or else returns its half cycles. Both the check and
+// its callers need those, and a long history that dies away has too many to build twice.
+inline fn Count.checked_half_cycles(self, curve: Curve) -> List<Cycle>
     fails ReachesStrength | BeyondCurve {
-  proved require halves == counted.half_cycles()
-
-  spec swings = counted.cycles + halves + held(counted.leftovers)
-  claim succeeds == @covers_all(swings)
-  claim if fails ReachesStrength(fault) { @names_highest_peak(fault, swings) }
-  claim if fails BeyondCurve(beyond) { @names_largest_range(beyond, swings) }
-
-  if @correction is :goodman(strength) {
-    peak = counted.highest_level()
+  if curve.correction is :goodman(strength) {
+    peak = @highest_level()
     if peak >= strength { fail ReachesStrength { peak, strength } }
   }
 
-  _ = @life(max(@largest_corrected(counted.cycles), @largest_corrected(halves)))
+  halves = @half_cycles()
+  range = max(curve.largest_corrected(@cycles), curve.largest_corrected(halves))
+  if range > curve.end() { fail BeyondCurve { range, curve_end: curve.end() } }
+  halves
 }
 
 // It's 0 if no point is above that, and so is below any strength. It reads the leftovers and not
 // the half cycles, since a history that never moves has none of those.
 fn Count.highest_level(self) -> Int {
-  spec swings = @cycles + held(@leftovers)
-  claim every swing in swings { peak_of(swing) <= result }
-  claim result == 0 or any swing in swings { peak_of(swing) == result }
+  claim every load in @loads() { peak_of(load) <= result }
+  claim result == 0 or any load in @loads() { peak_of(load) == result }
 
   var highest = 0
   for cycle in @cycles { highest = max(highest, cycle.peak()) }
