@@ -14,4 +14,4 @@ import sorted/numbers
 part parts/points, parts/counting, parts/pieces, parts/tabulating, parts/wear, parts/correcting
 part parts/monitoring, parts/shortening, parts/terms, proofs/points, proofs/counting, proofs/loops
 part proofs/pieces, proofs/wear, proofs/correcting, proofs/dropping, proofs/recounting
-part proofs/largest, proofs/overloads
+part proofs/largest, proofs/shortening, proofs/overloads

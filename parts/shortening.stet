@@ -51,55 +51,40 @@ pub fn Count.shorten(
   size: PointLimit? = none,
 ) -> Shortened fails ReachesStrength | BeyondCurve | DoesNotFit | NotOneHistory {
   // It fails wherever damage does, and in the same way.
-  claim if @damage(curve) fails ReachesStrength(fault) {
-    fails ReachesStrength(same) and same == fault
-  } else {
-    never fails ReachesStrength(_)
+  claim (@damage(curve) succeeds) == not (fails ReachesStrength(_) or fails BeyondCurve(_))
+  claim if fails ReachesStrength(fault) {
+    @damage(curve) fails ReachesStrength(same) and same == fault
   }
 
-  claim if @damage(curve) fails BeyondCurve(beyond) {
-    fails BeyondCurve(same) and same == beyond
-  } else {
-    never fails BeyondCurve(_)
-  }
+  claim if fails BeyondCurve(beyond) { @damage(curve) fails BeyondCurve(same) and same == beyond }
 
-  // A size is refused just when it's below that of the history that comes with no size.
-  claim if curve.covers_all(@loads()) {
-    queue = curve.in_dropping_order(@cycles)
-    fewest =
-      @leftovers.size + 2 * (@cycles.size - most_to_go(queue, curve, @damage(curve), max_loss))
+  // A size is refused just when it's below that of the history that comes with no size. If
+  // everything may be lost, that's only the leftovers.
+  claim if @damage(curve) returns total {
+    fewest = @fewest_points(curve.in_dropping_order(@cycles), curve, total, max_loss)
     (if succeeds and size is none { result.history.size == fewest })
       and (fails DoesNotFit(_)) == (size is some(room) and room < fewest)
-      and if fails DoesNotFit(misfit) { size == misfit.size and misfit.fewest_points == fewest }
-  }
-
-  // If everything may be lost, a size is refused just when the leftovers alone are more than it.
-  claim if curve.covers_all(@loads()) and max_loss == 1.0 {
-    (fails DoesNotFit(_)) == (size is some(room) and room < @leftovers.size)
-      and if succeeds and size is none { result.kept.cycles.is_empty() }
+      and (if fails DoesNotFit(misfit) { size == misfit.size and misfit.fewest_points == fewest })
+      and if max_loss == 1.0 { fewest == @leftovers.size }
   }
 
   // The count of a whole history is refused for nothing else, whatever order its cycles are in.
   claim every whole: List<Int> {
-    if @has_swings_of(whole) {
-      (succeeds or fails DoesNotFit(_)) == curve.covers_all(@loads())
-    }
-  }
-
-  // The history fits, and there's no room in it for a cycle that was dropped.
-  claim if succeeds and size is some(room) {
-    result.history.size <= room and (result.dropped.is_empty() or result.history.size + 2 > room)
+    if @has_swings_of(whole) { never fails NotOneHistory(_) }
   }
 
   claim if succeeds {
-    is_permutation(result.dropped + result.kept.cycles, @cycles)
-      and result.kept.leftovers == @leftovers
-      and result.history == result.kept.turning_points().map(point => point.value)
+    result.is_made_from(self) and result.keeps_largest_swing_of(self)
   }
 
+  // The least damaging cycles go first, and of those that are alike, the earliest.
   claim if succeeds {
-    result.dropped.sorted((a, b) => curve.goes_before(a, b))
-      and result.kept.cycles.sorted((a, b) => a.start.at < b.start.at)
+    (dropped, kept) = (result.dropped, result.kept.cycles)
+    curve.drops_in_order(dropped, kept)
+      and (if curve.has_int_lives() { curve.drops_longest_lives(dropped, kept) })
+      and if @cycles.sorted((a, b) => a.start.at < b.start.at) {
+        curve.drops_earliest(dropped, kept)
+      }
   }
 
   // Whoever runs the test gets just the swings that were kept, however this count was put together.
@@ -107,106 +92,23 @@ pub fn Count.shorten(
     is_recount_of(count(result.history), result.kept, result.kept.turning_points())
   }
 
-  // No cycle is dropped while one that should go before it is kept.
+  // It loses no more than was allowed, and stops only for that or because the history fits.
   claim if succeeds {
-    every dropped in result.dropped {
-      every kept in result.kept.cycles { not curve.goes_before(kept, dropped) }
-    }
-  }
-
-  // Nor while a less damaging one is kept. That's one with a longer life.
-  claim if succeeds and curve.has_int_lives() {
-    every dropped in result.dropped {
-      every kept in result.kept.cycles { curve.lasts_as_long(dropped, kept) }
-    }
-  }
-
-  // Of cycles that are alike, the earliest go first.
-  claim if succeeds and @cycles.sorted((a, b) => a.start.at < b.start.at) {
-    every dropped in result.dropped {
-      every kept in result.kept.cycles {
-        curve.goes_before(dropped, kept) or dropped.start.at <= kept.start.at
+    result.loses_at_most(max_loss, curve, @damage(curve))
+      and if size is some(room) {
+        result.just_fits(room)
+      } else {
+        result.can_drop_no_more(max_loss, curve, @damage(curve))
       }
-    } and result.dropped.sorted((a, b) => not curve.goes_before(b, a) and a.start.at < b.start.at)
-  }
-
-  // The loss is the dropped cycles' share of the damage, and is no more than was allowed.
-  claim if succeeds {
-    identical(result.loss, share_of(result.dropped, curve, @damage(curve)))
-      and result.loss <= max_loss
-  }
-
-  // With no size, it drops all that it may: the cycle that was next to go would have lost too much.
-  claim if succeeds and size is none {
-    every next in result.kept.cycles {
-      if every kept in result.kept.cycles { not curve.goes_before(kept, next) } {
-        not (share_of(result.dropped + [next], curve, @damage(curve)) <= max_loss)
-      }
-    }
-  }
-
-  // The largest swing stays. With count's claims, so do the highest and lowest levels.
-  claim if succeeds { result.kept.largest_swing() == @largest_swing() }
-
-  claim if succeeds {
-    every point in @leftovers { result.history.has(point.value) }
   }
 
   total = @damage(curve)
-  var dropped = curve.in_dropping_order(@cycles)
-  spec queue = dropped
-
-  wanted = if size is some(room) { @cycles_over(room) } else { dropped.size }
-  (going, loss) = affordable(dropped[..wanted], curve, total, max_loss)
-  proof all_may_go(queue, curve, total, max_loss)
-  proof front_goes_alike(queue, wanted, curve, total, max_loss)
-  if size is some(room) and @points_after(going) > room {
-    fail DoesNotFit { size: room, fewest_points: @points_after(going) }
-  }
-
-  kept = in_order(dropped.split_off(going), @leftovers)
-  proof earlier_ones_do_less_damage(curve, dropped, kept.cycles)
-  proof inner_ones_go_first(curve, dropped, kept.cycles)
-  prove curve.covers_all(kept.cycles)
-  prove every a in dropped {
-    every b in kept.cycles { not curve.goes_before(b, a) }
-  }
-
-  prove if curve.has_int_lives() {
-    every a in dropped {
-      every b in kept.cycles { curve.lasts_as_long(a, b) }
-    }
-  }
-
-  proof any_first_is_next(queue, going, kept.cycles, curve, total)
-
-  // In one history, no cycle is larger than the leftovers' largest swing. If one were, the test
-  // would lose it, and the recount below couldn't tell.
-  proof no_cycle_is_larger_than_the_halves(self)
-  if largest_range(dropped) > largest_range(@half_cycles()) { fail NotOneHistory {} }
-  proof largest_swing_stays(self, dropped, kept)
-
-  points = kept.turning_points()
-  history = points.map(point => point.value)
-  prove every point in @leftovers { points.has(point) }
-  prove every point in @leftovers { history.has(point.value) }
-  recount = count(history)
-  proof recounting_finds_what_was_kept(self, dropped, kept, points, recount)
-  if at_own_positions(recount, points) != kept { fail NotOneHistory {} }
-  Shortened { history, kept, dropped, loss }
-}
-
-// The number of points that are left when this many cycles have gone.
-fn Count.points_after(self, dropped: Size) -> Int { @leftovers.size + 2 * (@cycles.size - dropped) }
-
-// The fewest cycles that have to go for the points to fit, or all of them if that isn't enough.
-fn Count.cycles_over(self, room: PointLimit) -> Size {
-  claim result <= @cycles.size
-  claim result == @cycles.size or @points_after(result) <= room
-  claim result == 0 or @points_after(result) + 2 > room
-
-  excess = @points_after(0) - room
-  if excess <= 0 { 0 } else { min(excess.ceil_div(2), @cycles.size) }
+  queue = curve.in_dropping_order(@cycles)
+  cut = @choose_cut(queue, curve, total, max_loss, size)
+  split = @split(queue, cut.going)
+  proof cutting_the_queue(self, curve.in_dropping_order(@cycles), split, curve, total)
+  history = @checked_history(split) else fail NotOneHistory {}
+  Shortened { history, kept: split.kept, dropped: split.dropped, loss: cut.loss }
 }
 
 // A cycle's corrected range is never less than those of the cycles nested in it, and its true range
@@ -225,32 +127,57 @@ fn Curve.in_dropping_order(self, cycles: [Cycle]) -> List<Cycle> {
   cycles.sorted_by(cycle => (@corrected(cycle), cycle.range()))
 }
 
-// Takes a count of the points' values, whose positions are indexes of the points, and gives each
-// point its own position back.
-fn at_own_positions(recount: Count, points: [Point]) -> Count {
-  proved require shares_out(recount.cycles, recount.leftovers, points.map(point => point.value))
-  claim is_recount_of(recount, result, points)
+// How many cycles go from the front of the queue, and their share of the total damage.
+data Cut { going: Size, loss: F64 }
 
-  cycles = recount.cycles.map(cycle => Cycle {
-    start: points[cycle.start.at],
-    turn: points[cycle.turn.at],
-  })
+// As many cycles go as the loss allows, but with a size, no more than have to.
+inline fn Count.choose_cut(
+  self,
+  queue: [Cycle],
+  curve: Curve,
+  total: F64,
+  max_loss: Share,
+  size: PointLimit?,
+) -> Cut fails ReachesStrength | BeyondCurve | DoesNotFit {
+  proved require curve.covers_all(queue) and queue.size == @cycles.size
 
-  Count { cycles, leftovers: recount.leftovers.map(point => points[point.at]) }
-}
-
-// Returns how many of the cycles can go from the front, and their share of the total damage.
-fn affordable(cycles: [Cycle], curve: Curve, total: F64, max_loss: Share) -> (Size, F64)
-    fails ReachesStrength | BeyondCurve {
-  claim if curve.covers_all(cycles) { succeeds }
-  claim if succeeds { result.0 == most_to_go(cycles, curve, total, max_loss) }
-
-  claim if succeeds {
-    identical(result.1, share_of(cycles[..result.0], curve, total)) and result.1 <= max_loss
+  wanted = if size is some(room) { @cycles_over(room) } else { queue.size }
+  proof all_may_go(queue, curve, total, max_loss)
+  proof front_goes_alike(queue, wanted, curve, total, max_loss)
+  cut = affordable(queue[..wanted], curve, total, max_loss)
+  if size is some(room) and @points_after(cut.going) > room {
+    fail DoesNotFit { size: room, fewest_points: @points_after(cut.going) }
   }
 
-  claim if succeeds and result.0 < cycles.size {
-    not (share_of(cycles[..result.0 + 1], curve, total) <= max_loss)
+  cut
+}
+
+// The number of points that are left when this many cycles have gone.
+fn Count.points_after(self, going: Size) -> Int { @leftovers.size + 2 * (@cycles.size - going) }
+
+// The fewest cycles that have to go for the points to fit, or all of them if that isn't enough.
+fn Count.cycles_over(self, room: PointLimit) -> Size {
+  claim result <= @cycles.size
+  claim result == @cycles.size or @points_after(result) <= room
+  claim result == 0 or @points_after(result) + 2 > room
+
+  excess = @points_after(0) - room
+  if excess <= 0 { 0 } else { min(excess.ceil_div(2), @cycles.size) }
+}
+
+// Cuts off as many of the cycles as can go without losing too much.
+fn affordable(cycles: [Cycle], curve: Curve, total: F64, max_loss: Share) -> Cut
+    fails ReachesStrength | BeyondCurve {
+  claim if curve.covers_all(cycles) { succeeds }
+  claim if succeeds { result.going == most_to_go(cycles, curve, total, max_loss) }
+
+  claim if succeeds {
+    identical(result.loss, share_of(cycles[..result.going], curve, total))
+      and result.loss <= max_loss
+  }
+
+  claim if succeeds and result.going < cycles.size {
+    not (share_of(cycles[..result.going + 1], curve, total) <= max_loss)
   }
 
   var loss = 0.0
@@ -266,9 +193,63 @@ fn affordable(cycles: [Cycle], curve: Curve, total: F64, max_loss: Share) -> (Si
 
     // Rounding can take millions of shares past 1, but no more than all the damage can be lost.
     with_cycle = (loss + share).min_ignoring_nan(1.0)
-    if not (with_cycle <= max_loss) { return (at, loss) }
+    if not (with_cycle <= max_loss) { return Cut { going: at, loss } }
     loss = with_cycle
   }
 
-  (cycles.size, loss)
+  Cut { going: cycles.size, loss }
+}
+
+data Split { dropped: List<Cycle>, kept: Count }
+
+// Drops the first few cycles of the queue, and puts the rest back in the order of their starts.
+fn Count.split(self, take queue: List<Cycle>, going: Size) -> Split {
+  require going <= queue.size
+  claim result.is_cut_from(queue, @leftovers) and result.dropped.size == going
+
+  staying = queue.split_off(going)
+  Split { dropped: queue, kept: in_order(staying, @leftovers) }
+}
+
+// Returns the values of the kept points, or none if the count isn't that of one history. In one
+// history, no cycle is larger than the leftovers' largest swing, and the kept points make just the
+// kept swings. Neither implies the other, since a recount can't see what was dropped.
+inline fn Count.checked_history(self, split: Split) -> List<Int>? {
+  proved require split.is_nested_split_of(self)
+
+  claim if result is some(history) {
+    history == split.kept.turning_points().map(point => point.value)
+      and is_recount_of(count(history), split.kept, split.kept.turning_points())
+      and split.kept.largest_swing() == @largest_swing()
+      and every point in @leftovers { history.has(point.value) }
+  } by {
+    largest_swing_stays(self, split.dropped, split.kept)
+    leftovers_stay(split.kept, split.kept.turning_points())
+  }
+
+  claim every whole: List<Int> {
+    if @has_swings_of(whole) { result is not none }
+  }
+
+  proof no_cycle_is_larger_than_the_halves(self)
+  if largest_range(split.dropped) > largest_range(@half_cycles()) { return none }
+  points = split.kept.turning_points()
+  history = points.map(point => point.value)
+  recount = count(history)
+  proof recounting_finds_what_was_kept(self, split.dropped, split.kept, points, recount)
+  if at_own_positions(recount, points) == split.kept { history } else { none }
+}
+
+// Takes a count of the points' values, whose positions are indexes of the points, and gives each
+// point its own position back.
+fn at_own_positions(recount: Count, points: [Point]) -> Count {
+  proved require shares_out(recount.cycles, recount.leftovers, points.map(point => point.value))
+  claim is_recount_of(recount, result, points)
+
+  cycles = recount.cycles.map(cycle => Cycle {
+    start: points[cycle.start.at],
+    turn: points[cycle.turn.at],
+  })
+
+  Count { cycles, leftovers: recount.leftovers.map(point => points[point.at]) }
 }

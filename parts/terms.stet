@@ -310,6 +310,17 @@ pub spec fn most_to_go(queue: [Cycle], curve: Curve, total: F64, max_loss: F64) 
   if earlier == queue.size - 1 and may_go { queue.size } else { earlier }
 }
 
+// The number of points that are left when all that may go have gone from the front of the queue.
+pub spec fn Count.fewest_points(
+  self,
+  queue: [Cycle],
+  curve: Curve,
+  total: F64,
+  max_loss: F64,
+) -> Int {
+  @leftovers.size + 2 * (@cycles.size - most_to_go(queue, curve, total, max_loss))
+}
+
 // Shortening goes by corrected range, and then by true range.
 pub spec fn Curve.goes_before(self, a: Cycle, b: Cycle) -> Bool {
   @corrected_size(a) < @corrected_size(b)
@@ -342,4 +353,60 @@ pub spec fn cycles_put_back(cycles: [Cycle], kept: [Point]) -> [Cycle] {
 pub spec fn is_recount_of(recount: Count, kept: Count, points: [Point]) -> Bool {
   cycles_put_back(recount.cycles, points) == kept.cycles
     and points_put_back(recount.leftovers, points) == kept.leftovers
+}
+
+// Each cycle is either kept or dropped, and the history is the kept cycles' points and all the
+// leftovers, in order.
+pub spec fn Shortened.is_made_from(self, counted: Count) -> Bool {
+  is_permutation(@dropped + @kept.cycles, counted.cycles)
+    and @kept.cycles.sorted((a, b) => a.start.at < b.start.at)
+    and @kept.leftovers == counted.leftovers
+    and @history == @kept.turning_points().map(point => point.value)
+}
+
+// With count's claims, this keeps the highest and lowest levels too.
+pub spec fn Shortened.keeps_largest_swing_of(self, counted: Count) -> Bool {
+  @kept.largest_swing() == counted.largest_swing()
+    and every point in counted.leftovers { @history.has(point.value) }
+}
+
+// The dropped cycles are listed in order, and no kept one should have gone sooner.
+pub spec fn Curve.drops_in_order(self, dropped: [Cycle], kept: [Cycle]) -> Bool {
+  dropped.sorted((a, b) => @goes_before(a, b)) and every gone in dropped {
+    every stays in kept { not @goes_before(stays, gone) }
+  }
+}
+
+// No kept cycle is less damaging than a dropped one, which would take a longer life.
+pub spec fn Curve.drops_longest_lives(self, dropped: [Cycle], kept: [Cycle]) -> Bool {
+  every gone in dropped {
+    every stays in kept { @lasts_as_long(gone, stays) }
+  }
+}
+
+// Of cycles that are alike, the earliest are dropped, and are listed first.
+pub spec fn Curve.drops_earliest(self, dropped: [Cycle], kept: [Cycle]) -> Bool {
+  dropped.sorted((a, b) => not @goes_before(b, a) and a.start.at < b.start.at)
+    and every gone in dropped {
+      every stays in kept { @goes_before(gone, stays) or gone.start.at <= stays.start.at }
+    }
+}
+
+// The loss is the dropped cycles' share of the damage, and is no more than was allowed.
+pub spec fn Shortened.loses_at_most(self, max_loss: F64, curve: Curve, total: F64) -> Bool {
+  identical(@loss, share_of(@dropped, curve, total)) and @loss <= max_loss
+}
+
+// The history fits, and there's no room in it for a cycle that was dropped.
+pub spec fn Shortened.just_fits(self, room: Int) -> Bool {
+  @history.size <= room and (@dropped.is_empty() or @history.size + 2 > room)
+}
+
+// Whichever cycle was next to go would have lost too much.
+pub spec fn Shortened.can_drop_no_more(self, max_loss: F64, curve: Curve, total: F64) -> Bool {
+  every next in @kept.cycles {
+    if every other in @kept.cycles { not curve.goes_before(other, next) } {
+      not (share_of(@dropped + [next], curve, total) <= max_loss)
+    }
+  }
 }

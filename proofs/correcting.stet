@@ -39,27 +39,6 @@ proof fn correction_grows(curve: Curve, a: Cycle, b: Cycle) {
   }
 }
 
-// So shortening's order never puts a cycle before one that could be nested in it.
-proof fn inner_ones_go_first(curve: Curve, dropped: [Cycle], kept: [Cycle]) {
-  require curve.covers_all(dropped), dropped.sorted((a, b) => curve.goes_before(a, b))
-  require every a in dropped {
-    every b in kept { not curve.goes_before(b, a) }
-  }
-
-  claim dropped.sorted((a, b) => is_lesser(a, b))
-  claim every a in dropped {
-    every b in kept { not is_lesser(b, a) }
-  } by {
-    correction_grows(curve, b, a)
-  }
-
-  prove every i in 0..dropped.size {
-    every j in 0..i { not is_lesser(dropped[i], dropped[j]) }
-  } by {
-    correction_grows(curve, dropped[i], dropped[j])
-  }
-}
-
 // This law makes the real calls. If the curve gives a life for a swing that was raised, widened at
 // either end or both, it gives one for the original, which is no shorter.
 pub proof fn higher_or_wider_does_no_less_damage(curve: Curve, original: Cycle, changed: Cycle) {

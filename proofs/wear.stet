@@ -27,51 +27,6 @@ proof fn lives_fall(curve: Curve, less: Int, more: Int) {
   }
 }
 
-proof fn earlier_ones_do_less_damage(curve: Curve, earlier: [Cycle], later: [Cycle]) {
-  claim every a in earlier {
-    every b in later {
-      if not curve.goes_before(b, a) and curve.covers(b) and curve.has_int_lives() {
-        curve.lasts_as_long(a, b)
-      }
-    }
-  } by {
-    // The order goes by corrected range first.
-    lives_fall(curve, curve.corrected_size(a), curve.corrected_size(b))
-  }
-}
-
-// The kept cycles that tie for first place cost the same as the one that would have gone next.
-proof fn any_first_is_next(queue: [Cycle], size: Int, kept: [Cycle], curve: Curve, total: F64) {
-  require 0 <= size <= queue.size, is_permutation(kept, queue[size..])
-  require queue.sorted((a, b) => curve.goes_before(a, b))
-  claim every next in kept {
-    if every other in kept { not curve.goes_before(other, next) } {
-      size < queue.size
-        and identical(
-          share_of(queue[..size] + [next], curve, total),
-          share_of(queue[..size + 1], curve, total),
-        )
-    }
-  }
-}
-
-// Whether a cycle may go doesn't depend on those behind it.
-proof fn front_goes_alike(queue: [Cycle], size: Int, curve: Curve, total: F64, max_loss: F64) {
-  require 0 <= size <= queue.size
-  claim most_to_go(queue[..size], curve, total, max_loss)
-    == min(size, most_to_go(queue, curve, total, max_loss))
-
-  if size < queue.size {
-    front_goes_alike(queue[..queue.size - 1], size, curve, total, max_loss)
-  }
-}
-
-proof fn all_may_go(queue: [Cycle], curve: Curve, total: F64, max_loss: F64) {
-  claim if max_loss == 1.0 { most_to_go(queue, curve, total, max_loss) == queue.size }
-
-  if queue.size > 0 { all_may_go(queue[..queue.size - 1], curve, total, max_loss) }
-}
-
 // The smallest size that's above those of the first few runs.
 spec fn after_runs(runs: [List<u64>], done: Int) -> Int {
   if 0 < done <= runs.size and runs[done - 1].size > 0 { runs[done - 1][0] + 1 } else { 0 }
