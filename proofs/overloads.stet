@@ -4,16 +4,6 @@
 
 part of rainflow
 
-spec fn Curve.is_overloaded_by(self, history: [Int]) -> Bool {
-  @correction is :goodman(strength) and any sample in history { sample >= strength }
-}
-
-spec fn Curve.names_highest_sample(self, fault: ReachesStrength, history: [Int]) -> Bool {
-  @correction == :goodman(fault.strength)
-    and history.has(fault.peak)
-    and every sample in history { sample <= fault.peak }
-}
-
 proof fn highest_load_is_highest_sample(counted: Count, history: [Int]) {
   require shares_out(counted.cycles, counted.leftovers, history)
   require every sample in history { spans(counted.leftovers, sample) }

@@ -2,21 +2,6 @@
 
 part of rainflow
 
-// A proof's numbers have no limit, so this needs some answer for a position that no history has.
-spec fn point_at(at: Int, value: Int) -> Point {
-  if 0 <= at <= 1 << 56 { Point { at, value } } else { Point { at: 0, value } }
-}
-
-spec fn stays_at(points: [Point], value: Int) -> Bool {
-  points.size >= 1 and points[points.size - 1].value == value
-}
-
-spec fn without_passed(points: [Point], value: Int) -> [Point] {
-  if points.size < 2 { return points }
-  (before, last) = (points[points.size - 2].value, points[points.size - 1].value)
-  if before < last < value or before > last > value { points[..points.size - 1] } else { points }
-}
-
 spec fn turns(history: [Int]) -> [Point] {
   value = history.last() else return []
   before = turns(history[..history.size - 1])
