@@ -1,8 +1,9 @@
 // Breaks an irregular history of whole numbers into nested cycles by rainflow counting, estimates
 // the wear that they do, and finds a shorter history that does nearly as much. Start from `count`.
 //
-// The code is in parts/. Its public claims are worded in the terms of terms/, and proofs/ has the
-// lemmas behind them, and the laws that compare several calls.
+// The code is in parts/, with the claims about each call, and the laws that compare several calls
+// are in proofs/laws.stet. Every term that a public claim or a law uses is defined in terms/. The
+// rest of proofs/ is lemmas, which needn't be read to know what's proved.
 
 pub module
 
@@ -16,5 +17,6 @@ part parts/monitoring, parts/shortening
 
 part terms/counting, terms/pairing, terms/curves, terms/refusals, terms/damage, terms/shortening
 
+part proofs/laws
 part proofs/points, proofs/counting, proofs/loops, proofs/pieces, proofs/wear, proofs/correcting
-part proofs/largest, proofs/overloads, proofs/shortening, proofs/dropping, proofs/recounting
+part proofs/largest, proofs/refusals, proofs/shortening, proofs/dropping, proofs/recounting

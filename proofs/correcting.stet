@@ -38,19 +38,3 @@ proof fn correction_grows(curve: Curve, a: Cycle, b: Cycle) {
     }
   }
 }
-
-// This law makes the real calls. If the curve gives a life for a swing that was raised, widened at
-// either end or both, it gives one for the original, which is no shorter.
-pub proof fn higher_or_wider_does_no_less_damage(curve: Curve, original: Cycle, changed: Cycle) {
-  require peak_of(original) <= peak_of(changed), size_of(original) <= size_of(changed)
-  claim if curve.corrected_range(changed) returns range { curve.corrected_range(original) <= range }
-  claim if curve.swing_life(changed) returns life and curve.has_int_lives() {
-    curve.swing_life(original) >= life
-      or curve.is_one_slope(curve.corrected_size(original), curve.corrected_size(changed))
-  }
-
-  correction_grows(curve, original, changed)
-
-  // Life then follows the corrected range.
-  lives_fall(curve, curve.corrected_size(original), curve.corrected_size(changed))
-}

@@ -84,39 +84,18 @@ proof fn largest_swing_stays(counted: Count, dropped: [Cycle], kept: Count) {
   claim kept.largest_swing() == counted.largest_swing()
 }
 
-// The two laws below make the real calls. Nothing calls them, and they're here to be proved.
+proof fn shortening_keeps_only_samples(counted: Count, short: Shortened, history: [Int]) {
+  require shares_out(counted.cycles, counted.leftovers, history), short.is_made_from(counted)
+  claim every value in short.history { history.has(value) }
 
-fn largest_swing_is_from_lowest_to_highest(history: [Int]) -> Bool {
-  claim result
-
-  (lowest, highest) = (history.min() else 0, history.max() else 0)
-  counted = count(history)
-  prove every cycle in counted.cycles { size_of(cycle) <= highest - lowest }
-  prove every point in counted.leftovers { lowest <= point.value <= highest }
-  counted.largest_swing() == i128(highest) - lowest
-}
-
-// With the law above, a test history has the very swing between the recording's extremes.
-fn shortening_keeps_the_extremes(
-  history: [Int],
-  curve: Curve,
-  max_loss: Share,
-  size: PointLimit?,
-) -> Bool {
-  claim result
-
-  counted = count(history)
-  short = counted.shorten(curve, max_loss, size) catch _ { return true }
   prove every cycle in short.kept.cycles { counted.cycles.has(cycle) }
   prove every point in short.kept.turning_points() { is_sample_of(point, history) }
-  prove every value in short.history { history.has(value) }
-  prove every value in history {
-    any kept in short.history { kept <= value }
-  }
+}
 
-  prove every value in history {
-    any kept in short.history { kept >= value }
+proof fn shortening_spans_the_samples(counted: Count, short: Shortened, history: [Int]) {
+  require every value in history { spans(counted.leftovers, value) }
+  require every point in counted.leftovers { short.history.has(point.value) }
+  claim every value in history {
+    (any kept in short.history { kept <= value }) and any kept in short.history { kept >= value }
   }
-
-  short.history.min() == history.min() and short.history.max() == history.max()
 }

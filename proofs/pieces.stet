@@ -267,37 +267,3 @@ proof fn only_one_count(first: [Cycle], second: [Cycle], history: [Int]) {
 
   if is_count_of(second, paired(history).open, history) { starts_differ(second, history) }
 }
-
-// The two laws below make the real calls. Nothing calls them, and they're here to be proved.
-
-fn joining_equals_counting(stretches: [List<Int>], history: [Int]) -> Bool {
-  claim if history == stretches.flat_map(stretch => stretch) { result }
-
-  var pieces = List<Piece>()
-  for at, stretch in stretches {
-    invariant pieces.flat_map(piece => piece.samples)
-      == stretches[..at].flat_map(earlier => earlier)
-
-    pieces.push(count_piece(stretch))
-  }
-
-  (joined, whole) = (join(pieces), count(history))
-  proof only_one_count(joined.cycles, whole.cycles, history)
-  joined == whole
-}
-
-fn a_counter_equals_counting(stretches: [List<Int>], history: [Int]) -> Bool {
-  claim if history == stretches.flat_map(stretch => stretch) { result }
-
-  var counter = Counter(), cycles = List<Cycle>()
-  for at, stretch in stretches {
-    invariant counter.history == stretches[..at].flat_map(earlier => earlier)
-    invariant cycles == paired(counter.history).closed
-
-    cycles += counter.add(stretch)
-  }
-
-  (in_turn, whole) = (in_order(cycles, counter.leftovers), count(history))
-  proof only_one_count(in_turn.cycles, whole.cycles, history)
-  in_turn == whole
-}
