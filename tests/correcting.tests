@@ -1,7 +1,9 @@
 import rainflow {
   BeyondCurve, Correction, Count, Counter, Curve, CurvePoint, ReachesStrength, count,
 }
-import ./model { Chart, Level, Sketch, road, steel, swing }
+import ./fixtures { curve_of, road, steel, swing }
+import ./generators { Level, Sketch, history_of }
+import ./model { Chart }
 
 const corrections: List<Correction> = [:uncorrected, :goodman(500), :swt]
 
@@ -174,22 +176,22 @@ test "the fatigue limit applies to the corrected range" {
 
 test "corrected damage is the model's, in any order" (history: List<i8>, sketch: Sketch) {
   counted = count(history.map(sample => Int(sample)))
-  for chart in sketch.chart(40).with_each_correction(128) {
-    total = counted.damage(chart.curve())
+  for chart in sketch.corrected_charts(unit: 40, top: 128) {
+    total = counted.damage(curve_of(chart))
     expect total.is_near(chart.damage(counted), 1e-12 * total)
-    expect Count { ..counted, cycles: counted.cycles.reversed() }.damage(chart.curve()) == total
+    expect Count { ..counted, cycles: counted.cycles.reversed() }.damage(curve_of(chart)) == total
   }
 }
 
 test "corrected damage can be added up piece by piece" (pieces: List<List<Level>>, sketch: Sketch) {
-  for chart in sketch.chart(1).with_each_correction(3) {
+  for chart in sketch.corrected_charts(unit: 1, top: 3) {
     var counter = Counter(), total = 0.0
     for piece in pieces {
-      total += Count { cycles: counter.add(model.history_of(piece)) }.damage(chart.curve())
+      total += Count { cycles: counter.add(history_of(piece)) }.damage(curve_of(chart))
     }
 
-    total += Count { leftovers: counter.leftovers }.damage(chart.curve())
-    whole = model.count(pieces.flat_map(piece => model.history_of(piece)))
+    total += Count { leftovers: counter.leftovers }.damage(curve_of(chart))
+    whole = model.count(pieces.flat_map(piece => history_of(piece)))
     expect total.is_near(chart.damage(whole), 1e-12 * total)
   }
 }
@@ -213,7 +215,7 @@ test "on any curve, a refusal gives the corrected range and says that it's that"
   samples = history.map(sample => Int(sample))
   for correction in [Correction.uncorrected, :goodman(128), :swt] {
     chart = Chart { ..sketch.chart(10), correction }
-    message = beyond_curve_message(samples, chart.curve())
+    message = beyond_curve_message(samples, curve_of(chart))
     if chart.answer(samples) is :beyond(BeyondCurve { range, curve_end }) {
       expect message
         == "a range of {range}, after any correction for the mean, is beyond the curve, which ends at {curve_end}"

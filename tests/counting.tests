@@ -1,5 +1,7 @@
 import rainflow { Count, Cycle, Point, count }
-import ./model { Level, astm_history }
+import ./fixtures { astm_history }
+import ./generators { Level, history_of, small_histories }
+import ./model
 
 fn swings(history: [Int]) -> List<(Int, Int)> {
   count(history).cycles.map(cycle => (cycle.start.value, cycle.turn.value))
@@ -49,7 +51,7 @@ test "a mean keeps its half at the top of that range" {
 }
 
 test "a history with many ties is counted as the model counts it" (levels: List<Level>) {
-  history = model.history_of(levels)
+  history = history_of(levels)
   expect count(history) == model.count(history)
 }
 
@@ -58,7 +60,7 @@ test "any history is counted as the model counts it" (history: List<Int>) {
 }
 
 test "every small history is counted as the model counts it" {
-  for history in model.small_histories(4, 7) { expect count(history) == model.count(history) }
+  for history in small_histories(4, 7) { expect count(history) == model.count(history) }
 }
 
 // The standard's own three-point method, which shares no step with the four-point rule. It returns
@@ -86,7 +88,7 @@ fn astm_half_ranges(history: [Int]) -> List<i128> {
 }
 
 test "each range is counted as often as ASTM E1049 counts it" (levels: List<Level>) {
-  history = model.history_of(levels)
+  history = history_of(levels)
   counted = count(history)
   halves = counted.cycles + counted.cycles + counted.half_cycles()
   expect halves.map(half => i128(half.range())).sorted() == astm_half_ranges(history).sorted()

@@ -3,7 +3,9 @@
 import rainflow {
   BeyondCurve, Correction, Count, DoesNotFit, NotOneHistory, ReachesStrength, Shortened, count,
 }
-import ./model { Chart, Level, Percent, Sketch, road, steel }
+import ./fixtures { curve_of, road, steel, swing, values }
+import ./generators { Level, Percent, Sketch, history_of }
+import ./model { Chart }
 
 fn fit(
   history: [Int],
@@ -20,7 +22,7 @@ const climb: List<Int> = [0, 100, 60, 200, 190, 300, 280, 400, 200, 450]
 test "shortening stops as soon as the history fits" {
   short = count(climb).shorten(steel(:uncorrected), size: 8)
   expect short.history == [0, 100, 60, 300, 280, 400, 200, 450]
-  expect model.values(short.dropped) == [(200, 190)]
+  expect values(short.dropped) == [(200, 190)]
   expect short.loss.to_fixed(8) == "0.00001864"
   expect count(climb).shorten(steel(:uncorrected)).history == [0, 400, 200, 450]
 }
@@ -28,7 +30,7 @@ test "shortening stops as soon as the history fits" {
 test "a history may end up one point under its size" {
   short = fit(climb, each(7, 6))
   expect short.history == [0, 100, 60, 400, 200, 450]
-  expect model.values(short.dropped) == [(200, 190), (300, 280)]
+  expect values(short.dropped) == [(200, 190), (300, 280)]
   expect short.loss.to_fixed(7) == "0.0001678"
 }
 
@@ -52,9 +54,9 @@ test "of equal cycles that a caller has reordered, the first in the list goes" {
   counted = count([0, 100, 90, 200, 190, 300, 290, 400])
   short =
     Count { ..counted, cycles: counted.cycles.reversed() }.shorten(steel(:uncorrected), size: 6)
-  expect model.values(short.dropped) == [(300, 290)]
+  expect values(short.dropped) == [(300, 290)]
   expect short.history == [0, 100, 90, 200, 190, 400]
-  expect model.values(short.kept.cycles) == [(100, 90), (200, 190)]
+  expect values(short.kept.cycles) == [(100, 90), (200, 190)]
 }
 
 fn fitted_road(correction: Correction) -> (List<Int>, Text) {
@@ -106,7 +108,7 @@ test "cycles without their leftovers are refused, even if they fit" {
 
 // Tries every size, against taking the model's cycles out of its turning points one at a time.
 fn check_sizes(history: [Int], chart: Chart, max_loss: F64) {
-  (counted, curve, original) = (count(history), chart.curve(), model.count(history))
+  (counted, curve, original) = (count(history), curve_of(chart), model.count(history))
   total = chart.damage(original)
   order = chart.dropping_order(original.cycles)
   fewest_points = counted.shorten(curve, max_loss).history.size
@@ -123,7 +125,7 @@ fn check_sizes(history: [Int], chart: Chart, max_loss: F64) {
     short = counted.shorten(curve, max_loss, size)
     expect short.history == points.map(point => point.value) and short.history.size <= size
     expect short.dropped == order[..gone] and short.kept.turning_points() == points
-    expect model.values(model.count(short.history).cycles) == model.values(short.kept.cycles)
+    expect values(model.count(short.history).cycles) == values(short.kept.cycles)
     expect short.history.min() == history.min() and short.history.max() == history.max()
     expect short.loss <= max_loss
     expect short.loss.is_near(if total == 0.0 { 0.0 } else { lost / total }, 1e-12)
@@ -140,7 +142,7 @@ test "every size is met or refused, with each correction" (
   sketch: Sketch,
   percent: Percent,
 ) {
-  for chart in sketch.chart(40).with_each_correction(128) {
+  for chart in sketch.corrected_charts(unit: 40, top: 128) {
     check_sizes(history.map(sample => Int(sample)), chart, F64(percent) / 100.0)
   }
 }
@@ -150,8 +152,8 @@ test "every size is met or refused among ties" (
   sketch: Sketch,
   percent: Percent,
 ) {
-  for chart in sketch.chart(1).with_each_correction(3) {
-    check_sizes(model.history_of(levels), chart, F64(percent) / 100.0)
+  for chart in sketch.corrected_charts(unit: 1, top: 3) {
+    check_sizes(history_of(levels), chart, F64(percent) / 100.0)
   }
 }
 
@@ -181,7 +183,7 @@ const tied: List<Int> = [0, 400, 0, 400, 300, 350, 0, 400]
 fn loss_among_ties(correction: Correction) -> Text {
   short = fit(tied, 4, 1.0, correction)
   expect short.history == [0, 400, 0, 400]
-  expect model.values(short.dropped) == [(300, 350), (400, 0)] and short.dropped[1].start.at == 1
+  expect values(short.dropped) == [(300, 350), (400, 0)] and short.dropped[1].start.at == 1
   short.loss.to_fixed(4)
 }
 
@@ -201,7 +203,7 @@ test "a loss of 1 lets every cycle go, even if their shares add up to more by ro
   size: Int? = each(none, 2)
   for cycles in 1..100 {
     counted = Count {
-      cycles: List.filled(cycles, model.swing(10, 20)),
+      cycles: List.filled(cycles, swing(10, 20)),
       leftovers: count([-900, 0]).leftovers,
     }
 

@@ -3,7 +3,7 @@
 import rainflow { Monitor, count }
 import sim
 import tasks
-import ./model { road, steel }
+import ./fixtures { road, steel }
 
 fn check_panics<R: Copy + Owned, E: Copy>(mistake: concurrent fn() -> R fails E) {
   sim.allow_panics(1)

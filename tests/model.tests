@@ -1,28 +1,9 @@
 // A slow, plain version of the package, written from the definitions. It shares only the data
-// types.
+// types, and calls none of the package's functions or methods, so that one slip can't change both.
 
 import big
 import rainflow {
-  BeyondCurve, Correction, Count, Curve, CurvePoint, Cycle, Point, ReachesStrength, SmallSwings,
-}
-
-// With so few levels, a generated history is full of ties and flat stretches.
-pub type Level = Int where -3 <= it <= 3
-
-pub type Percent = Int where 0 <= it <= 100
-
-pub fn history_of(levels: [Level]) -> List<Int> { levels.map(level => Int(level)) }
-
-// Every history of up to max_size samples from 0..levels.
-pub fn small_histories(levels: Int, max_size: Int) -> List<List<Int>> {
-  var all = List<List<Int>>()
-  for size in 0..=max_size {
-    for digits in 0..levels.pow(size) {
-      all.push(List.filled_by(size, at => digits / levels.pow(at) % levels))
-    }
-  }
-
-  all
+  BeyondCurve, Correction, Count, CurvePoint, Cycle, Point, ReachesStrength, SmallSwings,
 }
 
 pub fn turning_points(history: [Int]) -> List<Point> {
@@ -65,43 +46,23 @@ fn first_inner_swing(points: [Point]) -> Int? {
 
 pub fn gap(a: Point, b: Point) -> i128 { (i128(a.value) - b.value).abs() }
 
-// The example in section 5.4.4 of ASTM E1049.
-pub const astm_history: List<Int> = [-2, 1, -3, 5, -1, 3, -4, 4, -2]
+pub fn range_of(swing: Cycle) -> i128 { gap(swing.start, swing.turn) }
 
-// What's left of some cycles without their positions.
-pub fn values(cycles: [Cycle]) -> List<(Int, Int)> {
-  cycles.map(cycle => (cycle.start.value, cycle.turn.value))
-}
-
-// Life is 10^9 / range^3.
-pub fn cubic_curve() -> Curve {
-  Curve([CurvePoint { range: 10, life: 1_000_000 }, CurvePoint { range: 1000, life: 1 }])
-}
-
-// The exact damage on that curve, times 2 * 10^9.
-pub fn cubic_damage(counted: Count) -> Int {
-  var damage = counted.cycles.sum(cycle => 2 * Int(gap(cycle.start, cycle.turn)).pow(3))
+pub fn half_cycles(counted: Count) -> List<Cycle> {
+  var halves = List<Cycle>()
   for i in 1..counted.leftovers.size {
-    damage += Int(gap(counted.leftovers[i - 1], counted.leftovers[i])).pow(3)
+    halves.push(Cycle { start: counted.leftovers[i - 1], turn: counted.leftovers[i] })
   }
 
-  damage
+  halves
 }
 
-pub type Width = Int where 1 <= it <= 3
-
-// How far life falls along one line of a curve.
-pub table Slope | divisor: Int {
-  level         | 1
-  gentle        | 2
-  steep         | 50
+// The exact damage where life is 10^9 / range^3, times 2 * 10^9. It uses no floats and no chart,
+// and is kept apart from `Chart.damage` as a check of its own.
+pub fn cubic_damage(counted: Count) -> Int {
+  2 * counted.cycles.sum(cycle => Int(range_of(cycle)).pow(3))
+    + half_cycles(counted).sum(half => Int(range_of(half)).pow(3))
 }
-
-pub data Line { width: Width, slope: Slope }
-
-// The shape of a curve. Its two knees, and any fatigue limit, fall among the swings of a few
-// Levels.
-pub data Sketch { first_range: Width, lines: [Line; 3], small_swings: SmallSwings }
 
 // A curve's points in order, which the model reads for itself.
 pub data Chart {
@@ -109,34 +70,6 @@ pub data Chart {
   small_swings: SmallSwings,
   correction: Correction = :uncorrected,
 }
-
-// The chart has a range of `unit` for each of the sketch's, and reaches at least 7 of those.
-pub fn Sketch.chart(self, unit: Int) -> Chart {
-  var range = Int(@first_range), life = 3_000_000
-  var points: List<CurvePoint> = [CurvePoint { range: u64(range * unit), life: u64(life) }]
-  for i, line in @lines {
-    range += line.width
-    if i == @lines.size - 1 { range = max(range, 7) }
-    life /= line.slope.divisor
-    points.push(CurvePoint { range: u64(range * unit), life: u64(life) })
-  }
-
-  Chart { points, small_swings: @small_swings }
-}
-
-// The same chart under each correction, for samples from -top to top. It gains a last line, which
-// reaches any corrected range of theirs.
-pub fn Chart.with_each_correction(self, top: Int) -> List<Chart> {
-  last = @points[@points.size - 1]
-  points = @points + [CurvePoint { range: last.range + u64(2 * top + 2), life: last.life / 2 }]
-  [Correction.uncorrected, :goodman(top + 1), :swt].map(correction => Chart {
-    ..self,
-    points,
-    correction,
-  })
-}
-
-pub fn Chart.curve(self) -> Curve { Curve(@points, @small_swings, @correction) }
 
 // The share of a part's life that one cycle of this range uses up.
 pub fn Chart.cost(self, range: i128) -> F64 {
@@ -153,10 +86,7 @@ pub fn Chart.cost_of(self, cycle: Cycle) -> F64 { @cost(corrected_range(cycle, @
 pub fn Chart.damage(self, counted: Count) -> F64 {
   var damage = 0.0
   for cycle in counted.cycles { damage += @cost_of(cycle) }
-  for i in 1..counted.leftovers.size {
-    damage += @cost_of(Cycle { start: counted.leftovers[i - 1], turn: counted.leftovers[i] }) / 2.0
-  }
-
+  for half in half_cycles(counted) { damage += @cost_of(half) / 2.0 }
   damage
 }
 
@@ -169,11 +99,7 @@ pub fn Chart.answer(self, history: [Int]) -> Answer {
   }
 
   counted = count(history)
-  var swings = copy counted.cycles
-  for i in 1..counted.leftovers.size {
-    swings.push(Cycle { start: counted.leftovers[i - 1], turn: counted.leftovers[i] })
-  }
-
+  swings = counted.cycles + half_cycles(counted)
   range = u64(swings.map(cycle => corrected_range(cycle, @correction)).max() else 0)
   curve_end = @points[@points.size - 1].range
   if range > curve_end { return :beyond(BeyondCurve { range, curve_end }) }
@@ -181,21 +107,8 @@ pub fn Chart.answer(self, history: [Int]) -> Answer {
 }
 
 pub fn Chart.dropping_order(self, cycles: [Cycle]) -> List<Cycle> {
-  cycles.sorted_by(cycle => (corrected_range(cycle, @correction), cycle.range(), cycle.start.at))
+  cycles.sorted_by(cycle => (corrected_range(cycle, @correction), range_of(cycle), cycle.start.at))
 }
-
-pub fn swing(from: Int, to: Int) -> Cycle {
-  Cycle { start: Point { at: 0, value: from }, turn: Point { at: 1, value: to } }
-}
-
-// Life is 10^12 / range^3.
-pub fn steel(correction: Correction) -> Curve {
-  points = [CurvePoint { range: 10, life: 1_000_000_000 }, CurvePoint { range: 1000, life: 1000 }]
-  Curve(points, correction: correction)
-}
-
-// Its cycle of 150 is wholly below zero, and its cycle of 100 is far above.
-pub const road: List<Int> = [-400, -200, -350, 400, 300, 450]
 
 fn product(a: i128, b: i128) -> big.Integer {
   big.Integer.from_i128(a).mul(big.Integer.from_i128(b))
@@ -215,7 +128,7 @@ fn least(is_enough: fn(i128) -> Bool) -> i128 {
 
 // Neither divides nor takes a root. Under Goodman, the peak has to be below the strength.
 pub fn corrected_range(cycle: Cycle, correction: Correction) -> i128 {
-  range = gap(cycle.start, cycle.turn)
+  range = range_of(cycle)
   peak = i128(max(cycle.start.value, cycle.turn.value))
   twice_mean = i128(cycle.start.value) + cycle.turn.value
   match correction {

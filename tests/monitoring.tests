@@ -1,7 +1,9 @@
 // The damage so far, of a history that's watched piece by piece.
 
 import rainflow { BeyondCurve, Correction, Counter, Curve, CurvePoint, Monitor, ReachesStrength }
-import ./model { Answer, Chart, Level, steel }
+import ./fixtures { curve_of, steel, values }
+import ./generators { Level, history_of, small_histories }
+import ./model { Answer, Chart }
 
 fn damage_so_far(pieces: [List<Int>], curve: Curve) -> F64 {
   var monitor = Monitor(curve)
@@ -48,7 +50,7 @@ fn answer_of(monitor: Monitor) -> Answer {
 
 // Asks after every piece, and carries on after a refusal.
 fn check_watching(pieces: [List<Int>], chart: Chart) {
-  var monitor = Monitor(chart.curve()), counter = Counter(), history = List<Int>()
+  var monitor = Monitor(curve_of(chart)), counter = Counter(), history = List<Int>()
   for piece in pieces {
     history += piece
     expect monitor.add(piece) == counter.add(piece)
@@ -76,13 +78,13 @@ test "after every piece, the damage or the refusal is the whole history's" (
   end: End,
 ) {
   for correction in [Correction.uncorrected, :goodman(strength), :swt] {
-    check_watching(levels.map(piece => model.history_of(piece)), chart_to(end, correction))
+    check_watching(levels.map(piece => history_of(piece)), chart_to(end, correction))
   }
 }
 
 test "every small history can be watched in pieces of any size" {
   chart = chart_to(3, each(:uncorrected, :goodman(2), :swt))
-  for levels in model.small_histories(5, 5) {
+  for levels in small_histories(5, 5) {
     history = levels.map(level => level - 1)
     for size in [1, 2, 5] {
       check_watching(history.chunks(size).map(piece => copy piece), chart)
@@ -107,9 +109,9 @@ test "a monitor that's been refused goes on counting, and its refusal can get wo
   var monitor = Monitor(steel(:goodman(500)))
   _ = monitor.add([-700, 400])
   expect monitor.damage() fails BeyondCurve { range: 1100, curve_end: 1000 }
-  expect model.values(monitor.add([300, 600])) == [(400, 300)]
+  expect values(monitor.add([300, 600])) == [(400, 300)]
   expect monitor.damage() fails ReachesStrength { peak: 600, strength: 500 }
-  expect model.values(monitor.add([0, 100, 0])) == [(0, 100)]
+  expect values(monitor.add([0, 100, 0])) == [(0, 100)]
   expect monitor.damage() fails ReachesStrength { peak: 600, strength: 500 }
 }
 
@@ -119,15 +121,15 @@ test "a monitor can carry on after a restart" (
   strength: Strength,
   end: End,
 ) {
-  curve = chart_to(end, each(:uncorrected, :goodman(strength), :swt)).curve()
+  curve = curve_of(chart_to(end, each(:uncorrected, :goodman(strength), :swt)))
   var original = Monitor(curve)
-  _ = original.add(model.history_of(before))
+  _ = original.add(history_of(before))
   var restarted = Monitor(curve, original.closed_damage)
   _ = restarted.add(original.counter.leftovers.map(point => point.value))
   expect answer_of(restarted) == answer_of(original)
 
-  _ = original.add(model.history_of(after))
-  _ = restarted.add(model.history_of(after))
+  _ = original.add(history_of(after))
+  _ = restarted.add(history_of(after))
   expect answer_of(restarted) == answer_of(original)
 }
 

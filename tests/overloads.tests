@@ -1,7 +1,7 @@
 // Under Goodman, a history that has reached the strength is given no damage.
 
 import rainflow { ReachesStrength, count }
-import ./model { steel }
+import ./fixtures { steel }
 
 // Damage, its table and shortening all refuse the history, and name this peak.
 fn check_refused(history: [Int], peak: Int) {

@@ -1,6 +1,8 @@
 import parallel
 import rainflow { Count, Counter, Cycle, count, count_piece, join }
-import ./model { Level }
+import ./fixtures { values }
+import ./generators { Level, history_of, small_histories }
+import ./model
 
 fn count_in_turn(pieces: [List<Int>]) -> Count {
   var counter = Counter(), cycles = List<Cycle>()
@@ -18,7 +20,7 @@ test "a counter returns each cycle as soon as it closes, the innermost first" {
 }
 
 test "a counter agrees with counting at once" (levels: List<List<Level>>) {
-  pieces = levels.map(piece => model.history_of(piece))
+  pieces = levels.map(piece => history_of(piece))
   expect count_in_turn(pieces) == model.count(pieces.flat_map(piece => piece))
 }
 
@@ -30,11 +32,11 @@ test "a counter doesn't grow on a load that repeats" {
 
 test "the leftovers' values are enough to carry on from" (first: List<Level>, second: List<Level>) {
   var original = Counter(), restarted = Counter()
-  _ = original.add(model.history_of(first))
+  _ = original.add(history_of(first))
   expect restarted.add(original.leftovers.map(point => point.value)).is_empty()
 
-  rest = model.history_of(second)
-  expect model.values(restarted.add(rest)) == model.values(original.add(rest))
+  rest = history_of(second)
+  expect values(restarted.add(rest)) == values(original.add(rest))
   expect restarted.leftovers.map(point => point.value)
     == original.leftovers.map(point => point.value)
 }
@@ -42,7 +44,7 @@ test "the leftovers' values are enough to carry on from" (first: List<Level>, se
 fn count_apart(pieces: [List<Int>]) -> Count { join(pieces.map(piece => count_piece(piece))) }
 
 test "a cycle can begin in one piece, turn in another and close in a third" {
-  expect model.values(count_apart([[0, 9], [], [2], [10]]).cycles) == [(9, 2)]
+  expect values(count_apart([[0, 9], [], [2], [10]]).cycles) == [(9, 2)]
   expect join([]) == Count {}
 }
 
@@ -53,16 +55,16 @@ test "a cut in a slope or a flat stretch makes no turning point" {
 test "a tie in a later piece pairs the same samples as counting at once" {
   expect count([0, 9, 0, 9]).cycles.map(cycle => cycle.start.at) == [1]
   expect count_apart([[20], [0, 9, 0, 9]]).cycles.map(cycle => cycle.start.at) == [1]
-  expect model.values(count_apart([[20], [0, 9, 0, 9]]).cycles) == [(0, 9)]
+  expect values(count_apart([[20], [0, 9, 0, 9]]).cycles) == [(0, 9)]
 }
 
 test "joining agrees with counting at once" (levels: List<List<Level>>) {
-  pieces = levels.map(piece => model.history_of(piece))
+  pieces = levels.map(piece => history_of(piece))
   expect count_apart(pieces) == model.count(pieces.flat_map(piece => piece))
 }
 
 test "every small history can be cut in any two places" {
-  for history in model.small_histories(3, 6) {
+  for history in small_histories(3, 6) {
     whole = count(history)
     for second in 0..=history.size {
       for first in 0..=second {

@@ -1,5 +1,6 @@
 import rainflow { turning_points }
-import ./model { Level }
+import ./generators { Level, history_of, small_histories }
+import ./model
 
 fn positions(history: [Int]) -> List<Int> { turning_points(history).map(point => Int(point.at)) }
 
@@ -14,12 +15,12 @@ test positions {
 }
 
 test "the turning points are the model's" (levels: List<Level>) {
-  history = model.history_of(levels)
+  history = history_of(levels)
   expect turning_points(history) == model.turning_points(history)
 }
 
 test "the turning points of every small history are the model's" {
-  for history in model.small_histories(3, 6) {
+  for history in small_histories(3, 6) {
     expect turning_points(history) == model.turning_points(history)
   }
 }

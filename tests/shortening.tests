@@ -3,7 +3,9 @@ import rainflow {
   SmallSwings, count,
 }
 import random
-import ./model { Chart, Level, Line, Percent, Sketch, Slope, cubic_curve, road, steel }
+import ./fixtures { cubic_curve, curve_of, road, steel, values }
+import ./generators { Level, Line, Percent, Sketch, Slope, history_of, small_histories }
+import ./model { Chart }
 
 fn shortened(history: [Int], max_loss: F64) -> List<Int> {
   count(history).shorten(cubic_curve(), max_loss).history
@@ -68,8 +70,8 @@ fn check_shortening(history: [Int], max_loss: F64) {
   recount = model.count(short.history)
   expect original.turning_points() == model.turning_points(history)
   expect (short.kept.cycles + short.dropped).sorted_by(cycle => cycle.start.at) == original.cycles
-  expect model.values(recount.cycles) == model.values(short.kept.cycles)
-  expect model.values(recount.half_cycles()) == model.values(original.half_cycles())
+  expect values(recount.cycles) == values(short.kept.cycles)
+  expect values(recount.half_cycles()) == values(original.half_cycles())
   expect short.history.min() == history.min() and short.history.max() == history.max()
 
   largest = (history.max() else 0) - (history.min() else 0)
@@ -92,11 +94,11 @@ test "shortening keeps its rules" (history: List<i8>, percent: Percent) {
 }
 
 test "shortening keeps its rules among ties" (levels: List<Level>, percent: Percent) {
-  check_shortening(model.history_of(levels), F64(percent) / 100.0)
+  check_shortening(history_of(levels), F64(percent) / 100.0)
 }
 
 test "shortening keeps its rules on every small history" {
-  for history in model.small_histories(4, 7) {
+  for history in small_histories(4, 7) {
     if count(history).cycles.is_empty() { continue }
     for max_loss in [0.0, 0.07, 0.4, 1.0] { check_shortening(history, max_loss) }
   }
@@ -105,10 +107,10 @@ test "shortening keeps its rules on every small history" {
 // Tries the rules about damage, by what the model says that each swing costs on this curve.
 fn check_loss(history: [Int], chart: Chart, max_loss: F64) {
   original = model.count(history)
-  short = count(history).shorten(chart.curve(), max_loss)
+  short = count(history).shorten(curve_of(chart), max_loss)
   recount = model.count(short.history)
-  expect model.values(recount.cycles) == model.values(short.kept.cycles)
-  expect model.values(recount.half_cycles()) == model.values(original.half_cycles())
+  expect values(recount.cycles) == values(short.kept.cycles)
+  expect values(recount.half_cycles()) == values(original.half_cycles())
 
   total = chart.damage(original)
   lost = chart.damage(Count { cycles: short.dropped })
@@ -146,7 +148,7 @@ test "the least damaging cycles go first when they're right on a curve's points"
   sketch: Sketch,
   percent: Percent,
 ) {
-  check_loss(model.history_of(levels), sketch.chart(1), F64(percent) / 100.0)
+  check_loss(history_of(levels), sketch.chart(1), F64(percent) / 100.0)
 }
 
 test "a history with cycles of every size is shortened on every shape of curve" {
@@ -205,7 +207,7 @@ test "after a restart, a shortened history has the right damage or is refused" (
   after: List<Level>,
   percent: Percent,
 ) {
-  (first, second) = (model.history_of(before), model.history_of(after))
+  (first, second) = (history_of(before), history_of(after))
   short = count_across_restart(first, second)
       .shorten(cubic_curve(), F64(percent) / 100.0) catch NotOneHistory(_) {
     return
@@ -221,7 +223,7 @@ test "a history can be shortened after a restart from its saved turning points" 
   after: List<Level>,
   percent: Percent,
 ) {
-  (first, second) = (model.history_of(before), model.history_of(after))
+  (first, second) = (history_of(before), history_of(after))
   var counter = Counter()
   cycles = counter.add(first)
   saved = Count { cycles, leftovers: counter.leftovers }.turning_points().map(point => point.value)
@@ -243,7 +245,7 @@ test shortened_road {
 test "of cycles with one corrected range, the inner go first, and the largest swing stays" {
   short = count([-900, -100, -900, -300, -600, -400, -500, -100]).shorten(steel(:swt), 0.0)
   expect short.history == [-900, -100] and short.loss == 0.0
-  expect model.values(short.dropped) == [(-400, -500), (-300, -600), (-100, -900)]
+  expect values(short.dropped) == [(-400, -500), (-300, -600), (-100, -900)]
 }
 
 test "with a correction, shortening fails wherever damage does" {
@@ -261,7 +263,7 @@ test "shortening keeps its rules with each correction" (
   sketch: Sketch,
   percent: Percent,
 ) {
-  for chart in sketch.chart(40).with_each_correction(128) {
+  for chart in sketch.corrected_charts(unit: 40, top: 128) {
     check_loss(history.map(sample => Int(sample)), chart, F64(percent) / 100.0)
   }
 }
@@ -271,8 +273,8 @@ test "shortening keeps its rules with each correction among ties" (
   sketch: Sketch,
   percent: Percent,
 ) {
-  for chart in sketch.chart(1).with_each_correction(3) {
-    check_loss(model.history_of(levels), chart, F64(percent) / 100.0)
+  for chart in sketch.corrected_charts(unit: 1, top: 3) {
+    check_loss(history_of(levels), chart, F64(percent) / 100.0)
   }
 }
 
@@ -280,12 +282,12 @@ test "shortening keeps its rules with each correction among ties" (
 test "with a correction, every small history keeps just the cycles that it says" {
   curve = steel(each(:goodman(4), :swt))
   lowest = each(-4, -2, -1)
-  for levels in model.small_histories(5, 6) {
+  for levels in small_histories(5, 6) {
     counted = count(levels.map(level => lowest + level))
     if counted.cycles.size < 2 { continue }
     for max_loss in [0.0, 0.1, 0.4, 1.0] {
       short = counted.shorten(curve, max_loss)
-      expect model.values(model.count(short.history).cycles) == model.values(short.kept.cycles)
+      expect values(model.count(short.history).cycles) == values(short.kept.cycles)
     }
   }
 }

@@ -1,5 +1,7 @@
 import rainflow { BeyondCurve, Bin, BinWidth, Count, Cycle, ReachesStrength, Row, count }
-import ./model { Sketch, astm_history, road, steel }
+import ./fixtures { astm_history, curve_of, road, steel }
+import ./generators { Sketch }
+import ./model
 
 fn cells(rows: [Row]) -> List<(Int, Int, F64)> {
   rows.map(row => (Int(row.bin.range), Int(row.bin.mean), row.total()))
@@ -25,7 +27,7 @@ test "the lowest bin may begin below any Int" {
 
 fn is_in(cycle: Cycle, bin: Bin, range_width: Int, mean_width: Int) -> Bool {
   sum = i128(cycle.start.value) + cycle.turn.value
-  bin.range <= model.gap(cycle.start, cycle.turn) < i128(bin.range) + range_width
+  bin.range <= model.range_of(cycle) < i128(bin.range) + range_width
     and 2 * bin.mean <= sum < 2 * (bin.mean + mean_width)
 }
 
@@ -91,8 +93,8 @@ test "each row has its own swings' damage, and they add up to the total" (
   mean_width: Narrow,
 ) {
   counted = count(history.map(sample => Int(sample)))
-  for chart in sketch.chart(40).with_each_correction(128) {
-    rows = counted.tabulate_damage(chart.curve(), range_width, mean_width)
+  for chart in sketch.corrected_charts(unit: 40, top: 128) {
+    rows = counted.tabulate_damage(curve_of(chart), range_width, mean_width)
     expect rows.map(row => Row { bin: row.bin, cycles: row.cycles, half_cycles: row.half_cycles })
       == counted.tabulate(range_width, mean_width)
 
@@ -105,6 +107,6 @@ test "each row has its own swings' damage, and they add up to the total" (
       total += row.damage
     }
 
-    expect total.is_near(counted.damage(chart.curve()), 1e-12 * total)
+    expect total.is_near(counted.damage(curve_of(chart)), 1e-12 * total)
   }
 }

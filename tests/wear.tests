@@ -1,14 +1,16 @@
 import rainflow { BeyondCurve, Count, Counter, Curve, CurveError, CurvePoint, SmallSwings, count }
-import ./model { Level, Sketch, astm_history, cubic_curve }
+import ./fixtures { astm_history, cubic_curve, curve_of, steel, values }
+import ./generators { Level, Sketch, history_of }
+import ./model
 
-fn curve_of(points: [(u64, u64)], small_swings: SmallSwings = :extended) -> Curve {
+fn curve_through(points: [(u64, u64)], small_swings: SmallSwings = :extended) -> Curve {
   Curve(points.map(((range, life)) => CurvePoint { range, life }), small_swings)
 }
 
 fn is_close(a: F64, b: F64) -> Bool { (a - b).abs() <= 1e-12 * b }
 
 test "life is exact at the points, and a power law between them" {
-  curve = curve_of([(10, 1_000_000), (40, 10_000), (400, 10)])
+  curve = curve_through([(10, 1_000_000), (40, 10_000), (400, 10)])
   expect [10, 40, 400].map(range => curve.life(u64(range))) == [1e6, 1e4, 10.0]
   expect is_close(curve.life(20), 1e5)
   expect is_close(curve.life(80), 1250.0)
@@ -16,41 +18,41 @@ test "life is exact at the points, and a power law between them" {
 
 test "the first line is extended to small swings, unless they're harmless" {
   points: List<(u64, u64)> = [(10, 1000), (100, 1)]
-  expect is_close(curve_of(points).life(1), 1e6)
-  expect curve_of(points).life(0) == F64.infinity()
-  expect curve_of(points, :harmless).life(9) == F64.infinity()
-  expect curve_of(points, :harmless).life(10) == 1000.0
+  expect is_close(curve_through(points).life(1), 1e6)
+  expect curve_through(points).life(0) == F64.infinity()
+  expect curve_through(points, :harmless).life(9) == F64.infinity()
+  expect curve_through(points, :harmless).life(10) == 1000.0
 }
 
 test "a history that goes beyond the curve is refused, by its largest swing" {
-  curve = curve_of([(10, 1000), (100, 1)])
+  curve = curve_through([(10, 1000), (100, 1)])
   expect curve.life(101) fails BeyondCurve { range: 101, curve_end: 100 }
   expect count([0, 400, 200, 500]).damage(curve) fails BeyondCurve { range: 500, curve_end: 100 }
 }
 
 test "points may be repeated or in any order, and life may stay level" {
-  curve = curve_of([(100, 5), (10, 1000), (50, 5), (10, 1000)])
+  curve = curve_through([(100, 5), (10, 1000), (50, 5), (10, 1000)])
   expect curve.life(10) == 1000.0 and curve.life(70) == 5.0
 }
 
 test "a curve that makes no sense is refused" {
-  expect curve_of([]) fails :too_few_points
-  expect curve_of([(5, 9), (5, 9)]) fails :too_few_points
-  expect curve_of([(0, 9), (5, 1)]) fails :zero_range
-  expect curve_of([(1, 9), (5, 0)]) fails :zero_life(5)
-  expect curve_of([(5, 9), (5, 8)]) fails :two_lives(5)
-  expect curve_of([(1, 9), (5, 10)]) fails :life_rises(5)
+  expect curve_through([]) fails :too_few_points
+  expect curve_through([(5, 9), (5, 9)]) fails :too_few_points
+  expect curve_through([(0, 9), (5, 1)]) fails :zero_range
+  expect curve_through([(1, 9), (5, 0)]) fails :zero_life(5)
+  expect curve_through([(5, 9), (5, 8)]) fails :two_lives(5)
+  expect curve_through([(1, 9), (5, 10)]) fails :life_rises(5)
 }
 
 test "points that are too close for floats to tell apart still make a line" {
   top = u64.max_value()
-  expect is_close(curve_of([(top - 2, 100), (top, 1)]).life(top - 1), 10.0)
+  expect is_close(curve_through([(top - 2, 100), (top, 1)]).life(top - 1), 10.0)
 }
 
 test "lives that are too close for floats to tell apart still make a line" {
   // Life is inversely proportional to range, so at half the range it's twice as long.
   near: u64 = (1 << 60) + 127
-  curve = curve_of([(near, near + 2), (near + 2, near)])
+  curve = curve_through([(near, near + 2), (near + 2, near)])
   expect is_close(curve.life(near / 2), 2.0 * F64(near))
   expect is_close(curve.life(1), F64(near) * F64(near))
 }
@@ -76,18 +78,18 @@ test "life follows a known power law, however close or far apart the points are"
   a = 1 + first.below(half - 1)
   b = a + 1 + step.below(half - 1)
   x = 1 + tried.below(b)
-  curve = curve_of([(a.pow(p), b.pow(q)), (b.pow(p), a.pow(q))])
+  curve = curve_through([(a.pow(p), b.pow(q)), (b.pow(p), a.pow(q))])
   expect is_close(curve.life(x.pow(p)), (F64(a) * F64(b) / F64(x)).powi(q))
 }
 
 test "rounding doesn't make a swing just below a knee more damaging than one beyond it" {
   knee: u64 = 1 << 50
-  curve = curve_of([(1, 49), (knee, 1), (4 * knee, 1)])
+  curve = curve_through([(1, 49), (knee, 1), (4 * knee, 1)])
   expect curve.life(knee - 1) >= curve.life(knee + 1)
 }
 
 test "on a curve with knees, life never rises, even by rounding" (sketch: Sketch) {
-  curve = sketch.chart(40).curve()
+  curve = curve_of(sketch.chart(40))
   for range in 0..Int(curve.end()) { expect curve.life(u64(range)) >= curve.life(u64(range + 1)) }
 }
 
@@ -102,7 +104,7 @@ test "on any curve, a larger swing never lasts longer" (
     return
   }
 
-  curve = curve_of(List.filled_by(3, i => (rising[i], falling[i])), small_swings)
+  curve = curve_through(List.filled_by(3, i => (rising[i], falling[i])), small_swings)
   lives_tried =
     (rising + tried.filter(range => range <= rising[2])).sorted().map(range => curve.life(range))
   for i in 1..lives_tried.size {
@@ -128,7 +130,7 @@ test "damage adds up each swing's share, in any order" (history: List<i8>) {
 
 test "life is the model's on each line of a curve, and below the first" (sketch: Sketch) {
   chart = sketch.chart(5)
-  curve = chart.curve()
+  curve = curve_of(chart)
   for range in 1..=Int(curve.end()) {
     expect is_close(1.0 / curve.life(u64(range)), chart.cost(range))
   }
@@ -137,29 +139,29 @@ test "life is the model's on each line of a curve, and below the first" (sketch:
 test "damage is the model's on a curve with knees" (history: List<i8>, sketch: Sketch) {
   chart = sketch.chart(40)
   counted = count(history.map(sample => Int(sample)))
-  expect is_close(counted.damage(chart.curve()), chart.damage(counted))
+  expect is_close(counted.damage(curve_of(chart)), chart.damage(counted))
 }
 
 test "a counter's damage can be added up as it goes" (pieces: List<List<Level>>) {
   curve = cubic_curve()
   var counter = Counter(), damage = 0.0
   for piece in pieces {
-    damage += Count { cycles: counter.add(model.history_of(piece)) }.damage(curve)
+    damage += Count { cycles: counter.add(history_of(piece)) }.damage(curve)
   }
 
   damage += Count { leftovers: counter.leftovers }.damage(curve)
-  expect is_close(damage, count(pieces.flat_map(piece => model.history_of(piece))).damage(curve))
+  expect is_close(damage, count(pieces.flat_map(piece => history_of(piece))).damage(curve))
 }
 
 test "a steady run of a history that repeats can do more damage than one run alone" {
-  (curve, history) = (model.steel(:uncorrected), [500, 1000, 0, 500])
+  (curve, history) = (steel(:uncorrected), [500, 1000, 0, 500])
   expect count(history).damage(curve).to_fixed(6) == "0.000625"
 
   var counter = Counter()
   expect counter.add(history).is_empty()
   for _ in 0..2 {
     cycles = counter.add(history)
-    expect model.values(cycles) == [(0, 1000)]
+    expect values(cycles) == [(0, 1000)]
     expect Count { cycles }.damage(curve).to_fixed(6) == "0.001000"
   }
 }
