@@ -1,8 +1,6 @@
-import rainflow {
-  BeyondCurve, Correction, Count, Counter, Curve, CurvePoint, ReachesStrength, count,
-}
+import rainflow { BeyondCurve, Correction, Count, Curve, CurvePoint, ReachesStrength, count }
 import ./fixtures { curve_of, road, steel, swing }
-import ./generators { Level, Sketch, history_of }
+import ./generators { Scaled, Sketch, wide_history_of }
 import ./model { Chart }
 
 const corrections: List<Correction> = [:uncorrected, :goodman(500), :swt]
@@ -72,14 +70,7 @@ fn check_corrected_range(from: Int, to: Int, correction: Correction) {
     == model.corrected_range(swing(from, to), correction)
 }
 
-type Shift = Int where 0 <= it < 63
-
-// The shift makes a small sample as likely as a large one.
-data Sample { digits: Int, shift: Shift }
-
-fn Sample.value(self) -> Int { @digits >> @shift }
-
-test "corrected ranges are the model's, for samples of any size" (samples: [Sample; 3]) {
+test "corrected ranges are the model's, for samples of any size" (samples: [Scaled; 3]) {
   levels = samples.map(sample => sample.value()).sorted()
   for correction in [Correction.uncorrected, :goodman(max(levels[2], 1)), :swt] {
     check_corrected_range(levels[0], levels[1], correction)
@@ -174,25 +165,12 @@ test "the fatigue limit applies to the corrected range" {
   expect count([-50, 50, -50]).damage(plain) == 0.0 and count([-50, 50, -50]).damage(goodman) == 0.0
 }
 
-test "corrected damage is the model's, in any order" (history: List<i8>, sketch: Sketch) {
-  counted = count(history.map(sample => Int(sample)))
+test "corrected damage is the model's, in any order" (samples: List<i8>, sketch: Sketch) {
+  counted = count(wide_history_of(samples))
   for chart in sketch.corrected_charts(unit: 40, top: 128) {
     total = counted.damage(curve_of(chart))
     expect total.is_near(chart.damage(counted), 1e-12 * total)
     expect Count { ..counted, cycles: counted.cycles.reversed() }.damage(curve_of(chart)) == total
-  }
-}
-
-test "corrected damage can be added up piece by piece" (pieces: List<List<Level>>, sketch: Sketch) {
-  for chart in sketch.corrected_charts(unit: 1, top: 3) {
-    var counter = Counter(), total = 0.0
-    for piece in pieces {
-      total += Count { cycles: counter.add(history_of(piece)) }.damage(curve_of(chart))
-    }
-
-    total += Count { leftovers: counter.leftovers }.damage(curve_of(chart))
-    whole = model.count(pieces.flat_map(piece => history_of(piece)))
-    expect total.is_near(chart.damage(whole), 1e-12 * total)
   }
 }
 
@@ -209,14 +187,14 @@ test "a refusal doesn't call a corrected range a swing" {
 }
 
 test "on any curve, a refusal gives the corrected range and says that it's that" (
-  history: List<i8>,
+  samples: List<i8>,
   sketch: Sketch,
 ) {
-  samples = history.map(sample => Int(sample))
+  history = wide_history_of(samples)
   for correction in [Correction.uncorrected, :goodman(128), :swt] {
     chart = Chart { ..sketch.chart(10), correction }
-    message = beyond_curve_message(samples, curve_of(chart))
-    if chart.answer(samples) is :beyond(BeyondCurve { range, curve_end }) {
+    message = beyond_curve_message(history, curve_of(chart))
+    if chart.answer(history) is :beyond(BeyondCurve { range, curve_end }) {
       expect message
         == "a range of {range}, after any correction for the mean, is beyond the curve, which ends at {curve_end}"
     } else {

@@ -3,8 +3,9 @@
 import rainflow {
   BeyondCurve, Correction, Count, DoesNotFit, NotOneHistory, ReachesStrength, Shortened, count,
 }
+import ./checks { checked_recount }
 import ./fixtures { curve_of, road, steel, swing, values }
-import ./generators { Level, Percent, Sketch, history_of }
+import ./generators { Level, Percent, Sketch, history_of, wide_history_of }
 import ./model { Chart }
 
 fn fit(
@@ -125,8 +126,7 @@ fn check_sizes(history: [Int], chart: Chart, max_loss: F64) {
     short = counted.shorten(curve, max_loss, size)
     expect short.history == points.map(point => point.value) and short.history.size <= size
     expect short.dropped == order[..gone] and short.kept.turning_points() == points
-    expect values(model.count(short.history).cycles) == values(short.kept.cycles)
-    expect short.history.min() == history.min() and short.history.max() == history.max()
+    _ = checked_recount(short, history)
     expect short.loss <= max_loss
     expect short.loss.is_near(if total == 0.0 { 0.0 } else { lost / total }, 1e-12)
   }
@@ -138,12 +138,12 @@ fn check_sizes(history: [Int], chart: Chart, max_loss: F64) {
 }
 
 test "every size is met or refused, with each correction" (
-  history: List<i8>,
+  samples: List<i8>,
   sketch: Sketch,
   percent: Percent,
 ) {
   for chart in sketch.corrected_charts(unit: 40, top: 128) {
-    check_sizes(history.map(sample => Int(sample)), chart, F64(percent) / 100.0)
+    check_sizes(wide_history_of(samples), chart, F64(percent) / 100.0)
   }
 }
 

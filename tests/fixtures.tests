@@ -10,9 +10,12 @@ pub const astm_history: List<Int> = [-2, 1, -3, 5, -1, 3, -4, 4, -2]
 pub const road: List<Int> = [-400, -200, -350, 400, 300, 450]
 
 // Life is 10^9 / range^3.
-pub fn cubic_curve() -> Curve {
-  Curve([CurvePoint { range: 10, life: 1_000_000 }, CurvePoint { range: 1000, life: 1 }])
+pub fn cubic_chart() -> Chart {
+  points = [CurvePoint { range: 10, life: 1_000_000 }, CurvePoint { range: 1000, life: 1 }]
+  Chart { points, small_swings: :extended }
 }
+
+pub fn cubic_curve() -> Curve { curve_of(cubic_chart()) }
 
 // Life is 10^12 / range^3.
 pub fn steel(correction: Correction) -> Curve {

@@ -10,6 +10,9 @@ pub type Percent = Int where 0 <= it <= 100
 
 pub fn history_of(levels: [Level]) -> List<Int> { levels.map(level => Int(level)) }
 
+// An i8 has enough levels that ties are rare, and few enough that a small curve reaches them all.
+pub fn wide_history_of(samples: [i8]) -> List<Int> { samples.map(sample => Int(sample)) }
+
 // Every history of up to max_size samples from 0..levels.
 pub fn small_histories(levels: Int, max_size: Int) -> List<List<Int>> {
   var all = List<List<Int>>()
@@ -21,6 +24,15 @@ pub fn small_histories(levels: Int, max_size: Int) -> List<List<Int>> {
 
   all
 }
+
+pub type Shift = Int where 0 <= it < 64
+
+// The shift makes a small number as likely as a large one.
+pub data Scaled { digits: Int, shift: Shift }
+
+pub fn Scaled.value(self) -> Int { @digits >> @shift }
+
+pub fn Scaled.below(self, limit: u64) -> u64 { (u64.wrap(@digits) % limit) >> @shift }
 
 pub type Width = Int where 1 <= it <= 3
 

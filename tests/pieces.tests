@@ -1,7 +1,7 @@
 import parallel
 import rainflow { Count, Counter, Cycle, count, count_piece, join }
-import ./fixtures { values }
-import ./generators { Level, history_of, small_histories }
+import ./fixtures { cubic_chart, curve_of, values }
+import ./generators { Level, Sketch, history_of, small_histories }
 import ./model
 
 fn count_in_turn(pieces: [List<Int>]) -> Count {
@@ -28,6 +28,23 @@ test "a counter doesn't grow on a load that repeats" {
   var counter = Counter(), closed = 0
   for _ in 0..1000 { closed += counter.add([0, 100]).size }
   expect closed == 999 and counter.leftovers.size == 2
+}
+
+test "a counter's damage can be added up piece by piece, with each correction" (
+  levels: List<List<Level>>,
+  sketch: Sketch,
+) {
+  pieces = levels.map(piece => history_of(piece))
+  history = pieces.flat_map(piece => piece)
+  for chart in sketch.corrected_charts(unit: 1, top: 3) + [cubic_chart()] {
+    curve = curve_of(chart)
+    var counter = Counter(), total = 0.0
+    for piece in pieces { total += Count { cycles: counter.add(piece) }.damage(curve) }
+    total += Count { leftovers: counter.leftovers }.damage(curve)
+
+    expect total.is_near(count(history).damage(curve), 1e-12 * total)
+    expect total.is_near(chart.damage(model.count(history)), 1e-12 * total)
+  }
 }
 
 test "the leftovers' values are enough to carry on from" (first: List<Level>, second: List<Level>) {

@@ -3,8 +3,11 @@ import rainflow {
   SmallSwings, count,
 }
 import random
+import ./checks { checked_recount }
 import ./fixtures { cubic_curve, curve_of, road, steel, values }
-import ./generators { Level, Line, Percent, Sketch, Slope, history_of, small_histories }
+import ./generators {
+  Level, Line, Percent, Sketch, Slope, history_of, small_histories, wide_history_of,
+}
 import ./model { Chart }
 
 fn shortened(history: [Int], max_loss: F64) -> List<Int> {
@@ -63,19 +66,14 @@ test "a history that goes beyond the curve isn't shortened" {
   expect count([0, 1001]).shorten(cubic_curve()) fails BeyondCurve { range: 1001, curve_end: 1000 }
 }
 
-// Tries the rules on a count of the shortened history, as whoever ran the test would make it.
+// Tries the rules on the cubic curve, by its exact damage in whole numbers.
 fn check_shortening(history: [Int], max_loss: F64) {
   original = model.count(history)
   short = count(history).shorten(cubic_curve(), max_loss)
-  recount = model.count(short.history)
+  recount = checked_recount(short, history)
   expect original.turning_points() == model.turning_points(history)
   expect (short.kept.cycles + short.dropped).sorted_by(cycle => cycle.start.at) == original.cycles
-  expect values(recount.cycles) == values(short.kept.cycles)
-  expect values(recount.half_cycles()) == values(original.half_cycles())
-  expect short.history.min() == history.min() and short.history.max() == history.max()
-
-  largest = (history.max() else 0) - (history.min() else 0)
-  expect original.largest_swing() == largest and recount.largest_swing() == largest
+  expect original.largest_swing() == recount.largest_swing()
 
   total = F64(model.cubic_damage(original))
   lost = total - F64(model.cubic_damage(recount))
@@ -89,8 +87,8 @@ fn check_shortening(history: [Int], max_loss: F64) {
   }
 }
 
-test "shortening keeps its rules" (history: List<i8>, percent: Percent) {
-  check_shortening(history.map(sample => Int(sample)), F64(percent) / 100.0)
+test "shortening keeps its rules" (samples: List<i8>, percent: Percent) {
+  check_shortening(wide_history_of(samples), F64(percent) / 100.0)
 }
 
 test "shortening keeps its rules among ties" (levels: List<Level>, percent: Percent) {
@@ -108,9 +106,7 @@ test "shortening keeps its rules on every small history" {
 fn check_loss(history: [Int], chart: Chart, max_loss: F64) {
   original = model.count(history)
   short = count(history).shorten(curve_of(chart), max_loss)
-  recount = model.count(short.history)
-  expect values(recount.cycles) == values(short.kept.cycles)
-  expect values(recount.half_cycles()) == values(original.half_cycles())
+  recount = checked_recount(short, history)
 
   total = chart.damage(original)
   lost = chart.damage(Count { cycles: short.dropped })
@@ -119,10 +115,6 @@ fn check_loss(history: [Int], chart: Chart, max_loss: F64) {
   expect lost <= max_loss * total * (1.0 + 1e-12)
   expect short.loss <= max_loss
   expect short.loss.is_near(if total == 0.0 { 0.0 } else { lost / total }, 1e-12)
-
-  largest = (history.max() else 0) - (history.min() else 0)
-  expect recount.largest_swing() == largest
-  expect short.history.min() == history.min() and short.history.max() == history.max()
 
   expect short.dropped == chart.dropping_order(original.cycles)[..short.dropped.size]
   costs = short.dropped.map(cycle => chart.cost_of(cycle))
@@ -136,11 +128,11 @@ fn check_loss(history: [Int], chart: Chart, max_loss: F64) {
 }
 
 test "the least damaging cycles go first on any curve" (
-  history: List<i8>,
+  samples: List<i8>,
   sketch: Sketch,
   percent: Percent,
 ) {
-  check_loss(history.map(sample => Int(sample)), sketch.chart(40), F64(percent) / 100.0)
+  check_loss(wide_history_of(samples), sketch.chart(40), F64(percent) / 100.0)
 }
 
 test "the least damaging cycles go first when they're right on a curve's points" (
@@ -259,12 +251,12 @@ test "with a correction, shortening fails wherever damage does" {
 }
 
 test "shortening keeps its rules with each correction" (
-  history: List<i8>,
+  samples: List<i8>,
   sketch: Sketch,
   percent: Percent,
 ) {
   for chart in sketch.corrected_charts(unit: 40, top: 128) {
-    check_loss(history.map(sample => Int(sample)), chart, F64(percent) / 100.0)
+    check_loss(wide_history_of(samples), chart, F64(percent) / 100.0)
   }
 }
 

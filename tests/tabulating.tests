@@ -1,6 +1,6 @@
 import rainflow { BeyondCurve, Bin, BinWidth, Count, Cycle, ReachesStrength, Row, count }
 import ./fixtures { astm_history, curve_of, road, steel }
-import ./generators { Sketch }
+import ./generators { Sketch, wide_history_of }
 import ./model
 
 fn cells(rows: [Row]) -> List<(Int, Int, F64)> {
@@ -87,12 +87,12 @@ test "the table of damage fails as damage does" {
 type Narrow = Int where 1 <= it <= 150
 
 test "each row has its own swings' damage, and they add up to the total" (
-  history: List<i8>,
+  samples: List<i8>,
   sketch: Sketch,
   range_width: Narrow,
   mean_width: Narrow,
 ) {
-  counted = count(history.map(sample => Int(sample)))
+  counted = count(wide_history_of(samples))
   for chart in sketch.corrected_charts(unit: 40, top: 128) {
     rows = counted.tabulate_damage(curve_of(chart), range_width, mean_width)
     expect rows.map(row => Row { bin: row.bin, cycles: row.cycles, half_cycles: row.half_cycles })

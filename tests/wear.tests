@@ -1,24 +1,22 @@
 import rainflow { BeyondCurve, Count, Counter, Curve, CurveError, CurvePoint, SmallSwings, count }
 import ./fixtures { astm_history, cubic_curve, curve_of, steel, values }
-import ./generators { Level, Sketch, history_of }
+import ./generators { Scaled, Sketch, wide_history_of }
 import ./model
 
 fn curve_through(points: [(u64, u64)], small_swings: SmallSwings = :extended) -> Curve {
   Curve(points.map(((range, life)) => CurvePoint { range, life }), small_swings)
 }
 
-fn is_close(a: F64, b: F64) -> Bool { (a - b).abs() <= 1e-12 * b }
-
 test "life is exact at the points, and a power law between them" {
   curve = curve_through([(10, 1_000_000), (40, 10_000), (400, 10)])
   expect [10, 40, 400].map(range => curve.life(u64(range))) == [1e6, 1e4, 10.0]
-  expect is_close(curve.life(20), 1e5)
-  expect is_close(curve.life(80), 1250.0)
+  expect curve.life(20).is_near(1e5, 1e-7)
+  expect curve.life(80).is_near(1250.0, 1e-9)
 }
 
 test "the first line is extended to small swings, unless they're harmless" {
   points: List<(u64, u64)> = [(10, 1000), (100, 1)]
-  expect is_close(curve_through(points).life(1), 1e6)
+  expect curve_through(points).life(1).is_near(1e6, 1e-6)
   expect curve_through(points).life(0) == F64.infinity()
   expect curve_through(points, :harmless).life(9) == F64.infinity()
   expect curve_through(points, :harmless).life(10) == 1000.0
@@ -46,24 +44,19 @@ test "a curve that makes no sense is refused" {
 
 test "points that are too close for floats to tell apart still make a line" {
   top = u64.max_value()
-  expect is_close(curve_through([(top - 2, 100), (top, 1)]).life(top - 1), 10.0)
+  expect curve_through([(top - 2, 100), (top, 1)]).life(top - 1).is_near(10.0, 1e-11)
 }
 
 test "lives that are too close for floats to tell apart still make a line" {
   // Life is inversely proportional to range, so at half the range it's twice as long.
   near: u64 = (1 << 60) + 127
   curve = curve_through([(near, near + 2), (near + 2, near)])
-  expect is_close(curve.life(near / 2), 2.0 * F64(near))
-  expect is_close(curve.life(1), F64(near) * F64(near))
+  (doubled, squared) = (2.0 * F64(near), F64(near) * F64(near))
+  expect curve.life(near / 2).is_near(doubled, 1e-12 * doubled)
+  expect curve.life(1).is_near(squared, 1e-12 * squared)
 }
 
 type Power = Int where 1 <= it <= 3
-type Shift = Int where 0 <= it < 64
-
-// The shift makes a small number as likely as a large one.
-data Scaled { digits: u64, shift: Shift }
-
-fn Scaled.below(self, limit: u64) -> u64 { (@digits % limit) >> @shift }
 
 // The line from (a^p, b^q) to (b^p, a^q) has a life of just (a * b / x)^q at x^p, so this needs no
 // logarithms and subtracts no floats.
@@ -79,7 +72,8 @@ test "life follows a known power law, however close or far apart the points are"
   b = a + 1 + step.below(half - 1)
   x = 1 + tried.below(b)
   curve = curve_through([(a.pow(p), b.pow(q)), (b.pow(p), a.pow(q))])
-  expect is_close(curve.life(x.pow(p)), (F64(a) * F64(b) / F64(x)).powi(q))
+  expected = (F64(a) * F64(b) / F64(x)).powi(q)
+  expect curve.life(x.pow(p)).is_near(expected, 1e-12 * expected)
 }
 
 test "rounding doesn't make a swing just below a knee more damaging than one beyond it" {
@@ -114,17 +108,18 @@ test "on any curve, a larger swing never lasts longer" (
 
 test "the example in ASTM E1049 does the damage that's worked out by hand" {
   // 4^3 + (3^3 + 4^3 + 8^3 + 9^3 + 8^3 + 6^3) / 2
-  expect is_close(count(astm_history).damage(cubic_curve()), 1094e-9)
+  expect count(astm_history).damage(cubic_curve()).is_near(1094e-9, 1e-18)
 }
 
 test "a history that never moves does no damage" {
   expect count([]).damage(cubic_curve()) == 0.0 and count([5, 5]).damage(cubic_curve()) == 0.0
 }
 
-test "damage adds up each swing's share, in any order" (history: List<i8>) {
-  counted = count(history.map(sample => Int(sample)))
+test "damage adds up each swing's share, in any order" (samples: List<i8>) {
+  counted = count(wide_history_of(samples))
   damage = counted.damage(cubic_curve())
-  expect is_close(damage, F64(model.cubic_damage(counted)) / 2e9)
+  exact = F64(model.cubic_damage(counted)) / 2e9
+  expect damage.is_near(exact, 1e-12 * exact)
   expect Count { ..counted, cycles: counted.cycles.reversed() }.damage(cubic_curve()) == damage
 }
 
@@ -132,25 +127,16 @@ test "life is the model's on each line of a curve, and below the first" (sketch:
   chart = sketch.chart(5)
   curve = curve_of(chart)
   for range in 1..=Int(curve.end()) {
-    expect is_close(1.0 / curve.life(u64(range)), chart.cost(range))
+    cost = chart.cost(range)
+    expect (1.0 / curve.life(u64(range))).is_near(cost, 1e-12 * cost)
   }
 }
 
-test "damage is the model's on a curve with knees" (history: List<i8>, sketch: Sketch) {
+test "damage is the model's on a curve with knees" (samples: List<i8>, sketch: Sketch) {
   chart = sketch.chart(40)
-  counted = count(history.map(sample => Int(sample)))
-  expect is_close(counted.damage(curve_of(chart)), chart.damage(counted))
-}
-
-test "a counter's damage can be added up as it goes" (pieces: List<List<Level>>) {
-  curve = cubic_curve()
-  var counter = Counter(), damage = 0.0
-  for piece in pieces {
-    damage += Count { cycles: counter.add(history_of(piece)) }.damage(curve)
-  }
-
-  damage += Count { leftovers: counter.leftovers }.damage(curve)
-  expect is_close(damage, count(pieces.flat_map(piece => history_of(piece))).damage(curve))
+  counted = count(wide_history_of(samples))
+  expected = chart.damage(counted)
+  expect counted.damage(curve_of(chart)).is_near(expected, 1e-12 * expected)
 }
 
 test "a steady run of a history that repeats can do more damage than one run alone" {
