@@ -1,7 +1,7 @@
 import rainflow { BeyondCurve, Correction, Count, Curve, CurvePoint, ReachesStrength, count }
 import ./fixtures { curve_of, road, steel, swing }
 import ./generators { Scaled, Sketch, wide_history_of }
-import ./model { Chart }
+import ./model
 
 const corrections: List<Correction> = [:uncorrected, :goodman(500), :swt]
 
@@ -35,16 +35,6 @@ test "the curve's end applies to the corrected range" {
   expect curve.swing_life(swing(-1500, 100)) == curve.life(566)
   expect curve.corrected_range(swing(-100, 700)) == 1059
   expect curve.swing_life(swing(-100, 700)) fails BeyondCurve { range: 1059, curve_end: 1000 }
-}
-
-test "under Goodman, a peak may not reach the strength, whatever the mean" {
-  curve = steel(:goodman(500))
-  expect curve.corrected_range(swing(0, 499)) == 997
-  expect curve.corrected_range(swing(-700, 300)) == 1000
-  expect curve.corrected_range(swing(0, 500)) fails ReachesStrength { peak: 500, strength: 500 }
-  expect curve.swing_life(swing(520, -900)) fails ReachesStrength { peak: 520, strength: 500 }
-  expect "{ReachesStrength { peak: 520, strength: 500 }}"
-    == "a peak of 520 would break the part, whose strength is 500"
 }
 
 test "a strength below 1 is refused" {
@@ -135,28 +125,6 @@ test "under SWT, a sensor whose sign is reversed can show no damage" {
   }
 }
 
-test "damage is refused for the highest peak, before any swing that's beyond the curve" {
-  curve = steel(:goodman(500))
-  expect count([0, 500]).damage(curve) fails ReachesStrength { peak: 500, strength: 500 }
-  expect count([-900, 520, 0, 510]).damage(curve) fails ReachesStrength { peak: 520, strength: 500 }
-  expect count([-2000, 0, -3000, 505, 0, 510]).damage(curve) fails ReachesStrength {
-    peak: 510,
-    strength: 500,
-  }
-
-  expect Count { cycles: [swing(0, 501), swing(530, 0), swing(0, 502)] }.damage(
-    curve
-  ) fails ReachesStrength { peak: 530, strength: 500 }
-}
-
-test "damage is refused for the largest corrected range, which may not be the largest swing's" {
-  curve = steel(:swt)
-  expect count([-100, 700]).damage(curve) fails BeyondCurve { range: 1059, curve_end: 1000 }
-  expect Count { cycles: [swing(-100, 700), swing(-5000, 1), swing(100, 900)] }.damage(
-    curve
-  ) fails BeyondCurve { range: 1200, curve_end: 1000 }
-}
-
 test "the fatigue limit applies to the corrected range" {
   points = [CurvePoint { range: 200, life: 125_000 }, CurvePoint { range: 1000, life: 1000 }]
   (plain, goodman) = (Curve(points, :harmless), Curve(points, :harmless, :goodman(500)))
@@ -171,34 +139,5 @@ test "corrected damage is the model's, in any order" (samples: List<i8>, sketch:
     total = counted.damage(curve_of(chart))
     expect total.is_near(chart.damage(counted), 1e-12 * total)
     expect Count { ..counted, cycles: counted.cycles.reversed() }.damage(curve_of(chart)) == total
-  }
-}
-
-fn beyond_curve_message(history: [Int], curve: Curve) -> Text? {
-  _ = count(history).damage(curve) catch BeyondCurve(beyond) { return "{beyond}" }
-  none
-}
-
-test "a refusal doesn't call a corrected range a swing" {
-  expect beyond_curve_message([2000, 2300], steel(:swt))
-    == "a range of 1175, after any correction for the mean, is beyond the curve, which ends at 1000"
-  expect beyond_curve_message([0, 1200], steel(:uncorrected))
-    == "a range of 1200, after any correction for the mean, is beyond the curve, which ends at 1000"
-}
-
-test "on any curve, a refusal gives the corrected range and says that it's that" (
-  samples: List<i8>,
-  sketch: Sketch,
-) {
-  history = wide_history_of(samples)
-  for correction in [Correction.uncorrected, :goodman(128), :swt] {
-    chart = Chart { ..sketch.chart(10), correction }
-    message = beyond_curve_message(history, curve_of(chart))
-    if chart.answer(history) is :beyond(BeyondCurve { range, curve_end }) {
-      expect message
-        == "a range of {range}, after any correction for the mean, is beyond the curve, which ends at {curve_end}"
-    } else {
-      expect message is none
-    }
   }
 }

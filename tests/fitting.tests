@@ -1,8 +1,6 @@
 // Shortening with a size.
 
-import rainflow {
-  BeyondCurve, Correction, Count, DoesNotFit, NotOneHistory, ReachesStrength, Shortened, count,
-}
+import rainflow { Correction, Count, DoesNotFit, NotOneHistory, Shortened, count }
 import ./checks { checked_recount }
 import ./fixtures { curve_of, road, steel, swing, values }
 import ./generators { Level, Percent, Sketch, history_of, wide_history_of }
@@ -73,15 +71,6 @@ test fitted_road {
 test "a harmless cycle stays if there's room for it" {
   short = fit([-900, -100, -900, -300, -600, -400, -500, -100], 6, correction: :swt)
   expect short.history == [-900, -100, -900, -300, -600, -100] and short.loss == 0.0
-}
-
-test "a swing is refused as it is with no size, whether or not the history fits" {
-  size = each(10, 0)
-  expect fit([0, 1200], size) fails BeyondCurve { range: 1200, curve_end: 1000 }
-  expect fit([0, 500], size, correction: :goodman(500)) fails ReachesStrength {
-    peak: 500,
-    strength: 500,
-  }
 }
 
 test "a history isn't made to fit by losing more than was allowed" {

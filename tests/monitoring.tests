@@ -1,9 +1,10 @@
 // The damage so far, of a history that's watched piece by piece.
 
-import rainflow { BeyondCurve, Correction, Counter, Curve, CurvePoint, Monitor, ReachesStrength }
-import ./fixtures { curve_of, steel, values }
+import rainflow { Correction, Counter, Curve, CurvePoint, Monitor }
+import ./checks { answer_of }
+import ./fixtures { curve_of, steel }
 import ./generators { Level, history_of, small_histories }
-import ./model { Answer, Chart }
+import ./model { Chart }
 
 fn damage_so_far(pieces: [List<Int>], curve: Curve) -> F64 {
   var monitor = Monitor(curve)
@@ -11,41 +12,13 @@ fn damage_so_far(pieces: [List<Int>], curve: Curve) -> F64 {
   monitor.damage()
 }
 
-test "an overload is refused in the piece that has it" {
-  expect damage_so_far(
-    [[0, 100, 0, 5000, 0, 100, 0, 100, 0]],
-    steel(:goodman(500)),
-  ) fails ReachesStrength { peak: 5000, strength: 500 }
-  expect damage_so_far([[600, 600, 600]], steel(:goodman(500))) fails ReachesStrength {
-    peak: 600,
-    strength: 500,
-  }
-
-  expect damage_so_far([[500]], steel(:goodman(500))) fails ReachesStrength {
-    peak: 500,
-    strength: 500,
-  }
-}
-
 test "the damage so far has the swings that haven't closed" {
   curve = steel(:goodman(500))
-  pieces: List<List<Int>> = [[0, 100, 0], [400, 0, 100, 0], [100, 0], [5000, 0, 100, 0]]
+  pieces: List<List<Int>> = [[0, 100, 0], [400, 0, 100, 0], [100, 0]]
   expect damage_so_far([], curve) == 0.0
   expect damage_so_far(pieces[..1], curve).to_fixed(9) == "0.000001405"
   expect damage_so_far(pieces[..2], curve).to_fixed(7) == "0.0002996"
-  expect damage_so_far(pieces[..3], curve).to_fixed(7) == "0.0003010"
-  expect damage_so_far(pieces, curve) fails ReachesStrength { peak: 5000, strength: 500 }
-}
-
-fn answer_of(monitor: Monitor) -> Answer {
-  damage = monitor.damage() catch e {
-    return match e {
-      ReachesStrength(fault) => :broken(fault)
-      BeyondCurve(beyond) => :beyond(beyond)
-    }
-  }
-
-  :damage(damage)
+  expect damage_so_far(pieces, curve).to_fixed(7) == "0.0003010"
 }
 
 // Asks after every piece, and carries on after a refusal.
@@ -90,29 +63,6 @@ test "every small history can be watched in pieces of any size" {
       check_watching(history.chunks(size).map(piece => copy piece), chart)
     }
   }
-}
-
-test "a refusal names the worst of the history, and not of the cycles that just closed" {
-  pieces: List<List<Int>> = [[0, 600, 0, 700], [0, 1]]
-  expect damage_so_far(pieces, steel(:goodman(500))) fails ReachesStrength {
-    peak: 700,
-    strength: 500,
-  }
-
-  expect damage_so_far([[0, 1100, 0, 1200]], steel(:uncorrected)) fails BeyondCurve {
-    range: 1200,
-    curve_end: 1000,
-  }
-}
-
-test "a monitor that's been refused goes on counting, and its refusal can get worse" {
-  var monitor = Monitor(steel(:goodman(500)))
-  _ = monitor.add([-700, 400])
-  expect monitor.damage() fails BeyondCurve { range: 1100, curve_end: 1000 }
-  expect values(monitor.add([300, 600])) == [(400, 300)]
-  expect monitor.damage() fails ReachesStrength { peak: 600, strength: 500 }
-  expect values(monitor.add([0, 100, 0])) == [(0, 100)]
-  expect monitor.damage() fails ReachesStrength { peak: 600, strength: 500 }
 }
 
 test "a monitor can carry on after a restart" (

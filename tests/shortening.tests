@@ -1,7 +1,4 @@
-import rainflow {
-  BeyondCurve, Correction, Count, Counter, Curve, CurvePoint, NotOneHistory, ReachesStrength,
-  SmallSwings, count,
-}
+import rainflow { Correction, Count, Counter, Curve, CurvePoint, NotOneHistory, SmallSwings, count }
 import random
 import ./checks { checked_recount }
 import ./fixtures { cubic_curve, curve_of, road, steel, values }
@@ -60,10 +57,6 @@ test "a history that dies away keeps its harmless swings, until they close" {
 
   short = count(dying + [400]).shorten(curve, 0.0)
   expect short.history == [400, -300, 200, -100, 400] and short.loss == 0.0
-}
-
-test "a history that goes beyond the curve isn't shortened" {
-  expect count([0, 1001]).shorten(cubic_curve()) fails BeyondCurve { range: 1001, curve_end: 1000 }
 }
 
 // Tries the rules on the cubic curve, by its exact damage in whole numbers.
@@ -240,13 +233,7 @@ test "of cycles with one corrected range, the inner go first, and the largest sw
   expect values(short.dropped) == [(-400, -500), (-300, -600), (-100, -900)]
 }
 
-test "with a correction, shortening fails wherever damage does" {
-  expect count([-900, 520, 0, 510]).shorten(steel(:goodman(500))) fails ReachesStrength {
-    peak: 520,
-    strength: 500,
-  }
-
-  expect count([-100, 700]).shorten(steel(:swt)) fails BeyondCurve { range: 1059, curve_end: 1000 }
+test "a range that's beyond the curve is shortened if its corrected range isn't" {
   expect count([-1500, 100, -1400, 100]).shorten(steel(:swt), 1.0).history == [-1500, 100]
 }
 

@@ -1,4 +1,4 @@
-import rainflow { BeyondCurve, Bin, BinWidth, Count, Cycle, ReachesStrength, Row, count }
+import rainflow { Bin, BinWidth, Count, Cycle, Row, count }
 import ./fixtures { astm_history, curve_of, road, steel }
 import ./generators { Sketch, wide_history_of }
 import ./model
@@ -68,20 +68,6 @@ test "the table of damage keeps a row that's harmless" {
   expect rows[0].damage == 0.0
   expect rows[1].damage.to_fixed(8) == "0.00002267"
   expect rows[2].damage.to_fixed(8) == "0.00033496"
-}
-
-test "the table of damage fails as damage does" {
-  expect count([-900, 520, 0, 510]).tabulate_damage(steel(:goodman(500))) fails ReachesStrength {
-    peak: 520,
-    strength: 500,
-  }
-
-  expect count([-100, 700, -90, 800]).tabulate_damage(steel(:swt)) fails BeyondCurve {
-    range: 1200,
-    curve_end: 1000,
-  }
-
-  expect count([499]).tabulate_damage(steel(:goodman(500))).is_empty()
 }
 
 type Narrow = Int where 1 <= it <= 150

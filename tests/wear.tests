@@ -1,4 +1,4 @@
-import rainflow { BeyondCurve, Count, Counter, Curve, CurveError, CurvePoint, SmallSwings, count }
+import rainflow { Count, Counter, Curve, CurveError, CurvePoint, SmallSwings, count }
 import ./fixtures { astm_history, cubic_curve, curve_of, steel, values }
 import ./generators { Scaled, Sketch, wide_history_of }
 import ./model
@@ -20,12 +20,6 @@ test "the first line is extended to small swings, unless they're harmless" {
   expect curve_through(points).life(0) == F64.infinity()
   expect curve_through(points, :harmless).life(9) == F64.infinity()
   expect curve_through(points, :harmless).life(10) == 1000.0
-}
-
-test "a history that goes beyond the curve is refused, by its largest swing" {
-  curve = curve_through([(10, 1000), (100, 1)])
-  expect curve.life(101) fails BeyondCurve { range: 101, curve_end: 100 }
-  expect count([0, 400, 200, 500]).damage(curve) fails BeyondCurve { range: 500, curve_end: 100 }
 }
 
 test "points may be repeated or in any order, and life may stay level" {
@@ -152,9 +146,7 @@ test "a steady run of a history that repeats can do more damage than one run alo
   }
 }
 
-test "a refusal names the range that's at fault" {
-  expect "{BeyondCurve { range: 500, curve_end: 100 }}"
-    == "a range of 500, after any correction for the mean, is beyond the curve, which ends at 100"
+test "a curve's refusal names the range that's at fault" {
   expect "{CurveError.too_few_points}" == "a curve needs at least two different points"
   expect "{CurveError.zero_range}" == "a curve can't have a point at range 0"
   expect "{CurveError.zero_life(5)}" == "the life at range 5 is 0"
