@@ -1,3 +1,5 @@
+// Corrected ranges, and the lives and damage that follow from them.
+
 import rainflow { BeyondCurve, Correction, Count, Curve, CurvePoint, ReachesStrength, count }
 import ./fixtures { curve_of, road, steel, swing }
 import ./generators { Scaled, Sketch, wide_history_of }

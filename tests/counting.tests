@@ -1,3 +1,5 @@
+// Counting a whole history.
+
 import rainflow { Count, Cycle, Point, count }
 import ./fixtures { astm_history }
 import ./generators { Level, history_of, small_histories }

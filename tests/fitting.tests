@@ -2,7 +2,7 @@
 
 import rainflow { Correction, Count, DoesNotFit, NotOneHistory, Shortened, count }
 import ./checks { checked_recount }
-import ./fixtures { curve_of, road, steel, swing, values }
+import ./fixtures { curve_of, laps, road, steel, swing, tied, values }
 import ./generators { Level, Percent, Sketch, history_of, wide_history_of }
 import ./model { Chart }
 
@@ -146,9 +146,6 @@ test "every size is met or refused among ties" (
   }
 }
 
-// 0, 500, 0, 500 and so on.
-fn laps(repeats: Size) -> List<Int> { List.filled_by(2 * repeats, at => at % 2 * 500) }
-
 test "a history that often reaches both extremes is fitted like any other" {
   short = fit(laps(5000), 4096, 1.0)
   expect short.history == laps(2048) and short.loss.to_fixed(4) == "0.5905"
@@ -156,18 +153,8 @@ test "a history that often reaches both extremes is fitted like any other" {
   shortest = fit(laps(5000), 2, 1.0)
   expect shortest.history == [0, 500] and shortest.loss.to_fixed(4) == "0.9999"
   expect fit(laps(5000), 1, 1.0) fails DoesNotFit { size: 1, fewest_points: 2 }
-}
-
-test "cycles that tie with the largest swing go earliest first, within the allowed loss" {
-  counted = count(laps(5000))
-  short = counted.shorten(steel(:uncorrected))
-  expect short.dropped == counted.cycles[..49] and short.history == laps(4951)
-  expect short.loss.to_fixed(6) == "0.009801"
   expect fit(laps(5000), 4096) fails DoesNotFit { size: 4096, fewest_points: 9902 }
 }
-
-// It has two cycles of 400, and one of 50.
-const tied: List<Int> = [0, 400, 0, 400, 300, 350, 0, 400]
 
 fn loss_among_ties(correction: Correction) -> Text {
   short = fit(tied, 4, 1.0, correction)
@@ -180,10 +167,6 @@ test loss_among_ties {
   :uncorrected  => "0.4005"
   :goodman(500) => "0.4024"
   :swt          => "0.4087"
-}
-
-test "a cycle that ties with the largest swing stays if it would lose too much" {
-  expect count(tied).shorten(steel(:uncorrected)).history == [0, 400, 0, 400, 0, 400]
 }
 
 // A real history only comes this close to losing everything with millions of cycles, as in

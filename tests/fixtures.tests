@@ -34,3 +34,9 @@ pub fn swing(from: Int, to: Int) -> Cycle {
 pub fn values(cycles: [Cycle]) -> List<(Int, Int)> {
   cycles.map(cycle => (cycle.start.value, cycle.turn.value))
 }
+
+// 0, 500, 0, 500 and so on.
+pub fn laps(repeats: Size) -> List<Int> { List.filled_by(2 * repeats, at => at % 2 * 500) }
+
+// It has two cycles of 400, and one of 50.
+pub const tied: List<Int> = [0, 400, 0, 400, 300, 350, 0, 400]

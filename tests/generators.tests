@@ -75,3 +75,13 @@ pub fn Sketch.corrected_charts(self, unit: Int, top: Int) -> List<Chart> {
     correction,
   })
 }
+
+// A chart of one line, from a range of 1.
+pub fn chart_to(end: u64, correction: Correction) -> Chart {
+  points = [CurvePoint { range: 1, life: 9000 }, CurvePoint { range: end, life: 7 }]
+  Chart { points, small_swings: :extended, correction }
+}
+
+// Some histories of Levels go beyond these, and some don't.
+pub type Strength = Int where 1 <= it <= 4
+pub type End = u64 where 2 <= it <= 12

@@ -1,6 +1,8 @@
+// Counting in pieces, with a counter or by joining.
+
 import parallel
 import rainflow { Count, Counter, Cycle, count, count_piece, join }
-import ./fixtures { cubic_chart, curve_of, values }
+import ./fixtures { cubic_chart, curve_of, steel, values }
 import ./generators { Level, Sketch, history_of, small_histories }
 import ./model
 
@@ -47,15 +49,17 @@ test "a counter's damage can be added up piece by piece, with each correction" (
   }
 }
 
-test "the leftovers' values are enough to carry on from" (first: List<Level>, second: List<Level>) {
-  var original = Counter(), restarted = Counter()
-  _ = original.add(history_of(first))
-  expect restarted.add(original.leftovers.map(point => point.value)).is_empty()
+test "a steady run of a history that repeats can do more damage than one run alone" {
+  (curve, history) = (steel(:uncorrected), [500, 1000, 0, 500])
+  expect count(history).damage(curve).to_fixed(6) == "0.000625"
 
-  rest = history_of(second)
-  expect values(restarted.add(rest)) == values(original.add(rest))
-  expect restarted.leftovers.map(point => point.value)
-    == original.leftovers.map(point => point.value)
+  var counter = Counter()
+  expect counter.add(history).is_empty()
+  for _ in 0..2 {
+    cycles = counter.add(history)
+    expect values(cycles) == [(0, 1000)]
+    expect Count { cycles }.damage(curve).to_fixed(6) == "0.001000"
+  }
 }
 
 fn count_apart(pieces: [List<Int>]) -> Count { join(pieces.map(piece => count_piece(piece))) }

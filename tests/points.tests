@@ -1,3 +1,5 @@
+// Finding a history's turning points.
+
 import rainflow { turning_points }
 import ./generators { Level, history_of, small_histories }
 import ./model

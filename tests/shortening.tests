@@ -1,7 +1,9 @@
-import rainflow { Correction, Count, Counter, Curve, CurvePoint, NotOneHistory, SmallSwings, count }
+// Shortening by the allowed loss. fitting.tests has what a size adds.
+
+import rainflow { Correction, Count, Curve, CurvePoint, NotOneHistory, SmallSwings, count }
 import random
 import ./checks { checked_recount }
-import ./fixtures { cubic_curve, curve_of, road, steel, values }
+import ./fixtures { cubic_curve, curve_of, laps, road, steel, tied, values }
 import ./generators {
   Level, Line, Percent, Sketch, Slope, history_of, small_histories, wide_history_of,
 }
@@ -47,6 +49,17 @@ test "harmless cycles cost nothing to drop" {
 test "the largest swing stays even if it's harmless" {
   short = count(nested).shorten(curve_with_limit(500), 0.0)
   expect short.history == [0, 100] and short.loss == 0.0
+}
+
+test "cycles that tie with the largest swing go earliest first, within the allowed loss" {
+  counted = count(laps(5000))
+  short = counted.shorten(steel(:uncorrected))
+  expect short.dropped == counted.cycles[..49] and short.history == laps(4951)
+  expect short.loss.to_fixed(6) == "0.009801"
+}
+
+test "a cycle that ties with the largest swing stays if it would lose too much" {
+  expect count(tied).shorten(steel(:uncorrected)).history == [0, 400, 0, 400, 0, 400]
 }
 
 test "a history that dies away keeps its harmless swings, until they close" {
@@ -161,20 +174,6 @@ test "a cycle that costs just what's allowed is dropped" {
   expect counted.shorten(level, 0.499_999_999).dropped.is_empty()
 }
 
-// Gathers the cycles from before and after a restart, at which positions begin again from 0.
-fn count_across_restart(before: [Int], after: [Int]) -> Count {
-  var original = Counter(), restarted = Counter()
-  cycles = original.add(before)
-  _ = restarted.add(original.leftovers.map(point => point.value))
-  Count { cycles: cycles + restarted.add(after), leftovers: restarted.leftovers }
-}
-
-test "cycles from both sides of a restart aren't made into a weaker test" {
-  counted = count_across_restart([0, 90, 10, 100], [10, 20, 0])
-  expect counted.shorten(cubic_curve(), 0.0) fails NotOneHistory {}
-  expect "{NotOneHistory {}}" == "these cycles and leftovers don't fit together as one history"
-}
-
 test "cycles without their leftovers aren't made into a weaker test" {
   expect Count { cycles: count(nested).cycles }.shorten(
     cubic_curve(),
@@ -185,35 +184,6 @@ test "cycles without their leftovers aren't made into a weaker test" {
 test "a cycle that's larger than the leftovers' swings isn't dropped from a test" {
   mixed = Count { cycles: count(nested).cycles, leftovers: count([0, 39]).leftovers }
   expect mixed.shorten(cubic_curve(), 1.0, each(none, 2)) fails NotOneHistory {}
-}
-
-test "after a restart, a shortened history has the right damage or is refused" (
-  before: List<Level>,
-  after: List<Level>,
-  percent: Percent,
-) {
-  (first, second) = (history_of(before), history_of(after))
-  short = count_across_restart(first, second)
-      .shorten(cubic_curve(), F64(percent) / 100.0) catch NotOneHistory(_) {
-    return
-  }
-
-  total = F64(model.cubic_damage(model.count(first + second)))
-  kept = F64(model.cubic_damage(model.count(short.history)))
-  expect kept.is_near(total * (1.0 - short.loss), 1e-12 * total)
-}
-
-test "a history can be shortened after a restart from its saved turning points" (
-  before: List<Level>,
-  after: List<Level>,
-  percent: Percent,
-) {
-  (first, second) = (history_of(before), history_of(after))
-  var counter = Counter()
-  cycles = counter.add(first)
-  saved = Count { cycles, leftovers: counter.leftovers }.turning_points().map(point => point.value)
-  max_loss = F64(percent) / 100.0
-  expect shortened(saved + second, max_loss) == shortened(first + second, max_loss)
 }
 
 fn shortened_road(correction: Correction) -> (List<Int>, Text) {

@@ -1,3 +1,5 @@
+// The table of swings, and the table of damage.
+
 import rainflow { Bin, BinWidth, Count, Cycle, Row, count }
 import ./fixtures { astm_history, curve_of, road, steel }
 import ./generators { Sketch, wide_history_of }

@@ -1,5 +1,7 @@
-import rainflow { Count, Counter, Curve, CurveError, CurvePoint, SmallSwings, count }
-import ./fixtures { astm_history, cubic_curve, curve_of, steel, values }
+// A curve's lives, and damage with no correction.
+
+import rainflow { Count, Curve, CurveError, CurvePoint, SmallSwings, count }
+import ./fixtures { astm_history, cubic_curve, curve_of }
 import ./generators { Scaled, Sketch, wide_history_of }
 import ./model
 
@@ -131,19 +133,6 @@ test "damage is the model's on a curve with knees" (samples: List<i8>, sketch: S
   counted = count(wide_history_of(samples))
   expected = chart.damage(counted)
   expect counted.damage(curve_of(chart)).is_near(expected, 1e-12 * expected)
-}
-
-test "a steady run of a history that repeats can do more damage than one run alone" {
-  (curve, history) = (steel(:uncorrected), [500, 1000, 0, 500])
-  expect count(history).damage(curve).to_fixed(6) == "0.000625"
-
-  var counter = Counter()
-  expect counter.add(history).is_empty()
-  for _ in 0..2 {
-    cycles = counter.add(history)
-    expect values(cycles) == [(0, 1000)]
-    expect Count { cycles }.damage(curve).to_fixed(6) == "0.001000"
-  }
 }
 
 test "a curve's refusal names the range that's at fault" {
