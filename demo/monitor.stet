@@ -1,19 +1,19 @@
 // README.md's example of watching a history as it arrives.
 
-import rainflow { Curve, CurvePoint }
+import rainflow { Curve, CurvePoint, Monitor }
 
 fn main() {
   points = [CurvePoint { range: 10, life: 1_000_000_000 }, CurvePoint { range: 1000, life: 1000 }]
   pieces: List<List<Int>> = [[0, 100, 0], [400, 0, 100, 0], [100, 0], [5000, 0, 100, 0]]
 
-  var monitor = rainflow.Monitor(Curve(points, correction: :goodman(500)))
+  var monitor = Monitor(Curve(points, correction: :goodman(500)))
   for samples in pieces {
     _ = monitor.add(samples)  // It returns the cycles that closed, if you want them.
     so_far = monitor.damage() catch refusal {
-      Console.print("{refusal}")  // a peak of 5000 would break the part, whose strength is 500
+      Console.print("{refusal}")
       return
     }
 
-    Console.print(so_far.to_fixed(7))  // 0.0000014, then 0.0002996, then 0.0003010
+    Console.print(so_far.to_fixed(7))
   }
 }

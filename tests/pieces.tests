@@ -62,6 +62,14 @@ test "a steady run of a history that repeats can do more damage than one run alo
   }
 }
 
+test "after its first run, every run of a history closes the same swings" (levels: List<Level>) {
+  history = history_of(levels)
+  var counter = Counter()
+  _ = counter.add(history)
+  second = values(counter.add(history))
+  for _ in 0..2 { expect values(counter.add(history)) == second }
+}
+
 fn count_apart(pieces: [List<Int>]) -> Count { join(pieces.map(piece => count_piece(piece))) }
 
 test "a cycle can begin in one piece, turn in another and close in a third" {
