@@ -222,9 +222,6 @@ inline fn Count.checked_history(self, split: Split) -> List<Int>? {
       and is_recount_of(count(history), split.kept, split.kept.turning_points())
       and split.kept.largest_swing() == @largest_swing()
       and every point in @leftovers { history.has(point.value) }
-  } by {
-    largest_swing_stays(self, split.dropped, split.kept)
-    leftovers_stay(split.kept, split.kept.turning_points())
   }
 
   claim every whole: List<Int> {

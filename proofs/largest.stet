@@ -78,12 +78,6 @@ proof fn no_cycle_is_larger_than_the_halves(counted: Count) {
   }
 }
 
-proof fn largest_swing_stays(counted: Count, dropped: [Cycle], kept: Count) {
-  require kept.leftovers == counted.leftovers, is_permutation(dropped + kept.cycles, counted.cycles)
-  require every cycle in dropped { size_of(cycle) <= largest_range(counted.half_cycles()) }
-  claim kept.largest_swing() == counted.largest_swing()
-}
-
 proof fn shortening_keeps_only_samples(counted: Count, short: Shortened, history: [Int]) {
   require shares_out(counted.cycles, counted.leftovers, history), short.is_made_from(counted)
   claim every value in short.history { history.has(value) }

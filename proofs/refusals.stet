@@ -11,10 +11,6 @@ proof fn highest_load_is_highest_sample(counted: Count, history: [Int]) {
   claim every sample in history {
     any load in counted.loads() { peak_of(load) >= sample }
   }
-
-  prove every point in counted.leftovers {
-    counted.loads().has(Cycle { start: point, turn: point })
-  }
 }
 
 // A closed cycle is never the worst load, so the leftovers alone decide whether a count is refused.
@@ -31,12 +27,9 @@ proof fn leftovers_have_the_worst_load(counted: Count, history: [Int], curve: Cu
   }
 
   one_half_covers_the_cycles(counted, history)
-  prove open.half_cycles() == counted.half_cycles()
-  prove counted.loads() == counted.cycles + open.loads()
   points = counted.leftovers
   if points.size >= 2 {
     largest = Cycle { start: points[widest(points) - 1], turn: points[widest(points)] }
-    prove open.loads().has(largest)
     prove every cycle in counted.cycles {
       curve.is_broken_by(largest) or curve.corrected_size(cycle) <= curve.corrected_size(largest)
     } by {

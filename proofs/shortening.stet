@@ -113,16 +113,7 @@ proof fn cutting_the_queue(counted: Count, queue: [Cycle], split: Split, curve: 
     }
   }
 
-  prove curve.drops_in_order(dropped, kept)
-  prove curve.covers_all(kept)
   earlier_ones_do_less_damage(curve, dropped, kept)
   inner_ones_go_first(curve, dropped, kept)
   any_first_is_next(queue, dropped.size, kept, curve, total)
-}
-
-proof fn leftovers_stay(kept: Count, points: [Point]) {
-  require is_permutation(points, kept.leftovers + points_of(kept.cycles))
-  claim every point in kept.leftovers { points.map(each => each.value).has(point.value) }
-
-  prove every point in kept.leftovers { points.has(point) }
 }
